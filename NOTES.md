@@ -1,0 +1,28 @@
+# Notes
+
+## Open questions
+SPEC.md leaves these open. Each has the answer that the program follows today.
+
+- **May a mark be closed in a later paragraph?** Yes. A mark is unclosed only if nothing in its
+  response closes it.
+- **What does it mean to leave an unclosed mark out of the agreement figures?** Its words are left
+  out for both readers, for its theme and the themes above it. Dropping just the mark would turn the
+  other reader's matching mark into a disagreement. Words that the same reader also gave that theme
+  with a closed mark still count.
+- **Does an unclosed mark count anywhere else?** Yes. It's quoted, its response counts toward the
+  theme, and its words aren't listed as unmarked.
+- **How closely must the two texts match?** In every word, with its case and punctuation, and in
+  every paragraph break. The amount of space and the wrapping of lines may differ. The program sees
+  only the readers' copies, so it can't notice a change that both of them made.
+- **What if the texts of one response don't match?** There's no report at all, since counts that
+  lack a response could be published by mistake.
+- **Is a respondent a response?** Yes. Someone who sent two responses counts twice.
+
+## Rules that must always hold
+1. A response counts once toward a theme, however often it raises that theme or its subthemes.
+2. A quotation is the respondent's own words, in order, with none changed, added or left out.
+3. An unclosed mark ends with its paragraph, and counts as neither agreement nor disagreement.
+4. The readers are only compared on the same text, and no response is silently left out.
+5. A mark covers the words between its own two ends, however other marks overlap or cross it.
+6. No word goes missing: it's quoted under each theme that it was given, or else listed as unmarked.
+7. Every word that only one reader gave a theme is shown as a disagreement, and no other word is.
