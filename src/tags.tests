@@ -1,0 +1,57 @@
+import ./helpers { named }
+
+test "tags are stripped, and their places are kept" {
+  expect strip(`No {parking>cars, {Street Trees>más<parking} oaks<street trees}.`) == StrippedLine {
+    text: "No cars, más oaks.",
+    tags: [
+      Tag { side: :open, theme: named("parking"), offset: 3 },
+      Tag { side: :open, theme: named("street trees"), offset: 9 },
+      Tag { side: :close, theme: named("parking"), offset: 13 },
+      Tag { side: :close, theme: named("street trees"), offset: 18 },
+    ],
+  }
+}
+
+test "a respondent's own brackets are text" {
+  line = each(
+    "",
+    `[sic] {sic} <b> (1)`,
+    `{cost > benefit} and {a < b}`,
+    `a walk of <5 minutes, or >10`,
+    `{> <} {/> {a/> {\> {`,
+    `:\ <`,
+  )
+  expect strip(line) == StrippedLine { text: line, tags: [] }
+}
+
+test "a tag may touch the respondent's own brackets" {
+  stripped = strip(`{{a>x<:\<a}}`)
+  expect stripped.text == `{x<:\}`
+  expect stripped.tags.map(tag => tag.offset) == [1, 5]
+}
+
+test "a backslash turns a tag into text" {
+  expect strip(`{\cost>benefit<\x} {\\a>`)
+    == StrippedLine { text: `{cost>benefit<x} {\a>`, tags: [] }
+}
+
+table Piece   | text: Str {
+  open_brace  | `{`
+  close_brace | `}`
+  less        | "<"
+  greater     | ">"
+  backslash   | `\`
+  slash       | "/"
+  space       | " "
+  letter      | "é"
+}
+
+test "a tag put anywhere in a text comes out again, and leaves the text as it was" (
+  before: List<Piece>,
+  after: List<Piece>,
+) {
+  left = before.map(piece => piece.text).join("")
+  right = after.map(piece => piece.text).join("")
+  expect strip(left + `{a>` + right).text == strip(left).text + strip(right).text
+  if strip(left).tags.is_empty() and not left.has('\\') { expect strip(left).text == left }
+}
