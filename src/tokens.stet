@@ -1,0 +1,58 @@
+// Splits a line into words. Punctuation stays with the word that it touches.
+import unicode
+
+// One word of a line. `letters_start` and `letters_end` are the byte offsets in the line of the
+// word without the punctuation around it, or of all of it if it has no letters or digits.
+pub data Token { text: Text, follows_space: Bool, letters_start: Int, letters_end: Int }
+
+fn is_letter_or_digit(c: Char) -> Bool { unicode.is_letter(c) or unicode.is_digit(c) }
+
+// Chinese and Japanese have no spaces, so a whole paragraph would otherwise be one word.
+fn is_word_by_itself(c: Char) -> Bool { unicode.script(c) is :han | :hiragana | :katakana }
+
+// Splits text that has no spaces, as in "cars—and".
+fn split_run(run: Str) -> List<Str> {
+  var words = List<Str>(), start = 0, has_letters = false, is_complete = false
+  for (at, c) in unicode.char_indices(run) {
+    if is_letter_or_digit(c) {
+      if has_letters and (is_complete or is_word_by_itself(c)) {
+        words.push(run[start..at])
+        start = at
+      }
+
+      has_letters = true
+      is_complete = is_word_by_itself(c)
+    } else if c is '—' | '…' {
+      is_complete = true
+    }
+  }
+
+  words.push(run[start..])
+  words
+}
+
+fn token_at(start: Int, word: Str, follows_space: Bool) -> Token {
+  (leading, rest) = unicode.split_prefix_where(word, c => not is_letter_or_digit(c))
+  letters = unicode.trim_where(rest, c => not is_letter_or_digit(c))
+  (offset, size) = if letters.is_empty() { (0, word.size) } else { (leading.size, letters.size) }
+  Token {
+    text: word,
+    follows_space,
+    letters_start: start + offset,
+    letters_end: start + offset + size,
+  }
+}
+
+pub fn split(line: Str) -> List<Token> {
+  var tokens = List<Token>(), at = 0
+  for run in unicode.words(line) {
+    (spaces, _) = unicode.split_prefix_where(line[at..], c => c.is_space())
+    at += spaces.size
+    for index, word in split_run(run) {
+      tokens.push(token_at(at, word, follows_space: index == 0))
+      at += word.size
+    }
+  }
+
+  tokens
+}
