@@ -1,0 +1,51 @@
+// One response as both readers marked it. It can only be made from two copies of the same text.
+import ./reading { Reading }
+import ./words { Gap, Word }
+
+pub type Response {
+  pub readonly name: Text,
+  pub readonly first: Reading,
+  pub readonly second: Reading,
+}
+  claim is_same_text(@first.words, @second.words)
+
+// The position of the first word that differs, or that only one copy has.
+pub data Mismatch { position: Size }
+
+spec fn is_same_word(a: Word, b: Word) -> Bool {
+  a.text == b.text
+    and (a.gap == :paragraph) == (b.gap == :paragraph)
+    and (a.gap == :nothing) == (b.gap == :nothing)
+}
+
+spec fn is_same_text(a: [Word], b: [Word]) -> Bool {
+  a.size == b.size and every i in 0..a.size { is_same_word(a[i], b[i]) }
+}
+
+// An editor may wrap the lines afresh once there are tags in them.
+fn unwrapped(gap: Gap) -> Gap {
+  if gap == :line { :space } else { gap }
+}
+
+pub fn Response.new(name: Str, first: Reading, second: Reading) -> Response {
+  claim succeeds == is_same_text(first.words, second.words)
+  claim if succeeds {
+    result.name == name and result.first == first and result.second == second
+  }
+
+  for position, word in first.words {
+    invariant position <= second.words.size
+    invariant every i in 0..position { is_same_word(first.words[i], second.words[i]) }
+
+    other = second.words.get(position) else fail Mismatch { position }
+    if word.text != other.text or unwrapped(word.gap) != unwrapped(other.gap) {
+      fail Mismatch { position }
+    }
+  }
+
+  if second.words.size > first.words.size { fail Mismatch { position: first.words.size } }
+
+  Response { name, first, second }
+}
+
+pub fn Response.word_count(self) -> Size { @first.words.size }
