@@ -1,0 +1,83 @@
+// All the responses, gathered from the two readers' folders.
+import ./reading { Reading }
+import ./response { Mismatch, Response }
+import ./theme { Theme }
+
+// One reader's marked copies, by file name.
+pub data Folder { reader: Text, files: Map<Text, Text> }
+
+pub data Consultation { first_reader: Text, second_reader: Text, responses: List<Response> }
+
+// Why the folders can't be compared, with a line for each response that's at fault.
+pub data Incomparable { problems: List<Text> }
+
+const excerpt_words = 4
+
+fn excerpt(reader: Str, reading: Reading, position: Size) -> Text {
+  word = reading.words.get(position) else return "{reader}'s copy ends"
+  shown = reading.words[position..].first_items(excerpt_words).map(each => each.text).join(" ")
+  place = match word.gap {
+    :paragraph => "starts a paragraph with"
+    :nothing => "goes on without a space with"
+    :space | :line => "has"
+  }
+
+  "{reader}'s line {word.line} {place} \"{shown}\""
+}
+
+fn compare(name: Str, first: Folder, second: Folder) -> Response {
+  first_text = first.files.get(name) else fail Problem { text: "{first.reader} has no copy" }
+  second_text = second.files.get(name) else fail Problem { text: "{second.reader} has no copy" }
+  first_copy = Reading.parse(first_text)
+  second_copy = Reading.parse(second_text)
+  Response(name, first_copy, second_copy) catch Mismatch { position } {
+    ours = excerpt(first.reader, first_copy, position)
+    theirs = excerpt(second.reader, second_copy, position)
+    fail Problem { text: "the texts differ: {ours} where {theirs}" }
+  }
+}
+
+data Problem { text: Text }
+
+pub fn Consultation.new(first: Folder, second: Folder) -> Consultation {
+  var responses = List<Response>(), problems = List<Text>()
+  for name in Set.of(first.files.keys() + second.files.keys()).keys().sorted() {
+    responses.push(compare(name, first, second) catch problem {
+      problems.push("{name}: {problem.text}")
+      continue
+    })
+  }
+
+  if not problems.is_empty() { fail Incomparable { problems } }
+
+  Consultation { first_reader: first.reader, second_reader: second.reader, responses }
+}
+
+// Returns each theme that either reader used, and the themes above those, in order.
+pub fn Consultation.themes(self) -> List<Theme> {
+  var used = Set<Theme>()
+  for response in @responses {
+    for mark in response.first.marks + response.second.marks { used.add(mark.theme) }
+  }
+
+  Set.of(used.keys().flat_map(theme => theme.lineage())).keys().sorted()
+}
+
+fn slip_warnings(reader: Str, name: Str, reading: Reading) -> List<Text> {
+  reading.slips.map(slip => {
+    problem = match slip.kind {
+      :unclosed => "\{{slip.theme}> is never closed, so it ends with its paragraph"
+      :unopened => "<{slip.theme}} closes no mark, and is ignored"
+      :empty => "\{{slip.theme}> marks no words, and is ignored"
+    }
+
+    "{reader}/{name}:{slip.line}: {problem}"
+  })
+}
+
+pub fn Consultation.warnings(self) -> List<Text> {
+  @responses.flat_map(response => {
+    slip_warnings(@first_reader, response.name, response.first)
+      + slip_warnings(@second_reader, response.name, response.second)
+  })
+}

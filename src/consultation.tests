@@ -1,0 +1,33 @@
+import ./helpers { consulted, named }
+
+test "every response whose texts differ is reported, with the place" {
+  copies = [("a\nb c d e f", "a x c d e f"), ("ok", "ok"), ("a\n\nb", "a b"), ("a—", "a—b")]
+  expect consulted(copies) fails Incomparable {
+    problems: [
+      `1.txt: the texts differ: ana's line 2 has "b c d e" where ben's line 1 has "x c d e"`,
+      `3.txt: the texts differ: ana's line 3 starts a paragraph with "b" where ben's line 1 has "b"`,
+      `4.txt: the texts differ: ana's copy ends where ben's line 1 goes on without a space with "b"`,
+    ],
+  }
+}
+
+test "a response that only one reader has is reported" {
+  ana = Folder { reader: "ana", files: Map.of_pairs([("c", ""), ("b", "")]) }
+  ben = Folder { reader: "ben", files: Map.of_pairs([("a", ""), ("b", "")]) }
+  expect Consultation(ana, ben) fails Incomparable {
+    problems: ["a: ana has no copy", "c: ben has no copy"],
+  }
+}
+
+test "the themes include those that were only used through a subtheme" {
+  expect consulted([(`{z>a<z}`, `{b/c>a`), (`{Z>b<z}`, "b")]).themes()
+    == [named("b"), named("b/c"), named("z")]
+}
+
+test "each slip gets a warning" {
+  expect consulted([("a<y}\n\{x>b", `a {z><z}b`)]).warnings() == [
+    `ana/1.txt:1: <y} closes no mark, and is ignored`,
+    `ana/1.txt:2: {x> is never closed, so it ends with its paragraph`,
+    `ben/1.txt:1: {z> marks no words, and is ignored`,
+  ]
+}
