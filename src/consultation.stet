@@ -13,17 +13,21 @@ pub data Incomparable { problems: List<Text> }
 
 const excerpt_words = 4
 
-fn excerpt(reader: Str, reading: Reading, position: Size) -> Text {
+// Describes a copy at the place where it differs from the `other` one.
+fn excerpt(reader: Str, reading: Reading, other: Reading, position: Size) -> Text {
   word = reading.words.get(position) else return "{reader}'s copy ends"
   shown = reading.words[position..].first_items(excerpt_words).map(each => each.text).join(" ")
+  only_gap_differs = other.words.get(position) is some(twin) and twin.text == word.text
   place = match word.gap {
-    :paragraph => "starts a paragraph with"
-    :nothing => "goes on without a space with"
-    :space | :line => "has"
+    :paragraph if only_gap_differs => "starts a paragraph with"
+    :nothing if only_gap_differs => "has no space before"
+    else => "has"
   }
 
   "{reader}'s line {word.line} {place} \"{shown}\""
 }
+
+data Problem { text: Text }
 
 fn compare(name: Str, first: Folder, second: Folder) -> Response {
   first_text = first.files.get(name) else fail Problem { text: "{first.reader} has no copy" }
@@ -31,13 +35,11 @@ fn compare(name: Str, first: Folder, second: Folder) -> Response {
   first_copy = Reading.parse(first_text)
   second_copy = Reading.parse(second_text)
   Response(name, first_copy, second_copy) catch Mismatch { position } {
-    ours = excerpt(first.reader, first_copy, position)
-    theirs = excerpt(second.reader, second_copy, position)
+    ours = excerpt(first.reader, first_copy, second_copy, position)
+    theirs = excerpt(second.reader, second_copy, first_copy, position)
     fail Problem { text: "the texts differ: {ours} where {theirs}" }
   }
 }
-
-data Problem { text: Text }
 
 pub fn Consultation.new(first: Folder, second: Folder) -> Consultation {
   var responses = List<Response>(), problems = List<Text>()

@@ -1,12 +1,19 @@
 import ./helpers { consulted, named }
 
 test "every response whose texts differ is reported, with the place" {
-  copies = [("a\nb c d e f", "a x c d e f"), ("ok", "ok"), ("a\n\nb", "a b"), ("a—", "a—b")]
+  copies = [
+    ("a\nb c d e f", "a x c d e f"),
+    ("ok", "ok"),
+    ("a\n\nb", "a b"),
+    ("a—", "a—b"),
+    ("a—b", "a— b"),
+  ]
   expect consulted(copies) fails Incomparable {
     problems: [
       `1.txt: the texts differ: ana's line 2 has "b c d e" where ben's line 1 has "x c d e"`,
       `3.txt: the texts differ: ana's line 3 starts a paragraph with "b" where ben's line 1 has "b"`,
-      `4.txt: the texts differ: ana's copy ends where ben's line 1 goes on without a space with "b"`,
+      `4.txt: the texts differ: ana's copy ends where ben's line 1 has "b"`,
+      `5.txt: the texts differ: ana's line 1 has no space before "b" where ben's line 1 has "b"`,
     ],
   }
 }
