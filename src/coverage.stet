@@ -1,0 +1,52 @@
+// Which words of a response a reader gave to a theme.
+import ./reading { Mark, Reading }
+import ./theme { Theme }
+
+// Returns, for each word, whether it's inside one of the marks that are `chosen`.
+fn covered(reading: Reading, chosen: pure fn(Mark) -> Bool) -> List<Bool> {
+  claim result.size == reading.words.size
+  claim every position in 0..result.size {
+    result[position] == any mark in reading.marks { chosen(mark) and mark.span.has(position) }
+  }
+
+  var is_covered = List.filled(reading.words.size, false)
+  for at, mark in reading.marks {
+    invariant is_covered.size == reading.words.size
+    invariant every position in 0..is_covered.size {
+      is_covered[position]
+        == any earlier in reading.marks[..at] { chosen(earlier) and earlier.span.has(position) }
+    }
+
+    if chosen(mark) { is_covered[mark.span.start..mark.span.end].fill(true) }
+  }
+
+  is_covered
+}
+
+// A word is `unclosed` if only unclosed marks gave it the theme.
+pub type Cover = unmarked | unclosed | closed
+
+pub spec fn is_marked(reading: Reading, theme: Theme, position: Int) -> Bool {
+  any mark in reading.marks { theme.includes(mark.theme) and mark.span.has(position) }
+}
+
+pub spec fn is_in_closed_mark(reading: Reading, theme: Theme, position: Int) -> Bool {
+  any mark in reading.marks {
+    mark.is_closed and theme.includes(mark.theme) and mark.span.has(position)
+  }
+}
+
+// Returns how each word is covered by the theme and its subthemes.
+pub fn of_theme(reading: Reading, theme: Theme) -> List<Cover> {
+  claim result.size == reading.words.size
+  claim every at in 0..result.size { (result[at] != :unmarked) == is_marked(reading, theme, at) }
+  claim every at in 0..result.size {
+    (result[at] == :closed) == is_in_closed_mark(reading, theme, at)
+  }
+
+  marked = covered(reading, mark => theme.includes(mark.theme))
+  closed = covered(reading, mark => mark.is_closed and theme.includes(mark.theme))
+  List.filled_by(marked.size, at => {
+    if closed[at] { Cover.closed } else if marked[at] { :unclosed } else { :unmarked }
+  })
+}
