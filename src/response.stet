@@ -1,5 +1,6 @@
 // One response as both readers marked it. It can only be made from two copies of the same text.
 import ./reading { Reading }
+import ./spans { Span }
 import ./words { Gap, Word }
 
 pub type Response {
@@ -49,3 +50,33 @@ pub fn Response.new(name: Str, first: Reading, second: Reading) -> Response {
 }
 
 pub fn Response.word_count(self) -> Size { @first.words.size }
+
+// A line break that only one copy has was made by that reader, and not by the respondent.
+fn Response.gap_before(self, position: Int) -> Gap {
+  gap = @first.words[position].gap
+  if gap == @second.words[position].gap { gap } else { :space }
+}
+
+spec fn spelled_out(response: Response, start: Int, end: Int) -> [u8] {
+  if not 0 <= start < end <= response.first.words.size { return [] }
+
+  last = response.first.words[end - 1].text.bytes
+  if end - 1 == start { return last }
+
+  spelled_out(response, start, end - 1) + response.gap_before(end - 1).text.bytes + last
+}
+
+pub fn Response.quote(self, span: Span) -> Text {
+  require span.end <= @word_count()
+  claim result.bytes == spelled_out(self, span.start, span.end)
+
+  var quoted = copy @first.words[span.start].text
+  for position in span.start + 1..span.end {
+    invariant quoted.bytes == spelled_out(self, span.start, position)
+
+    quoted.add(@gap_before(position).text)
+    quoted.add(@first.words[position].text)
+  }
+
+  quoted
+}

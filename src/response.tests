@@ -20,3 +20,8 @@ test "either copy may be the one that's cut short" {
   expect marked("a b", "a") fails Mismatch { position: 1 }
   expect marked("a", "a b") fails Mismatch { position: 1 }
 }
+
+test "a quotation keeps the respondent's words, line breaks and paragraphs" {
+  response = marked("x Teh\n\{p>\nLOT—is  [sic]\n\n- a\n- b y", "x\nTeh LOT—is [sic]\n\n- a\n- b y")
+  expect response.quote(Span { start: 1, end: 9 }) == "Teh LOT—is [sic]\n\n- a\n- b"
+}
