@@ -6,14 +6,18 @@ import io
 import printf
 import system
 import ./consultation { Consultation, Folder, Incomparable }
-import ./report
+import ./report { Section }
 
 // Gathers and compares the themes that two readers marked in the same responses. FIRST and SECOND
 // are the readers' folders, with a text file for each response. Mark a passage {parking>like
 // this<parking}, and name a subtheme as in parking/cost.
-data Options { first: cli.File, second: cli.File }
+data Options {
+  first: cli.File,
+  second: cli.File,
+  show: List<Section>,  // print only this section
+}
 
-Options is cli.Cli { first as "FIRST", second as "SECOND" }
+Options is cli.Cli { first as "FIRST", second as "SECOND", show as "--show" }
 
 const exit_incomparable: u8 = 1
 const exit_bad_input: u8 = 2
@@ -52,6 +56,18 @@ fn read_consultation(options: Options) -> Consultation {
 
 fn tell(message: Str) { Log.line("themes: {system.unquoted_line(message)}") }
 
+// A response may hold escape codes, which a terminal would obey. A file or a pipe gets every byte.
+fn print_report(text: Str) {
+  is_terminal = Terminal.is_terminal(:output)
+  io.with_stdout(print => {
+    if is_terminal {
+      for line in text.lines() { print(printf.replace_control_chars(line) + "\n") }
+    } else {
+      print(text)
+    }
+  })
+}
+
 fn run(options: Options) {
   consultation = read_consultation(options) catch e {
     fail match e {
@@ -63,9 +79,8 @@ fn run(options: Options) {
 
   for warning in consultation.warnings() { tell("warning: {warning}") }
 
-  io.with_stdout(
-    print => print(report.counts_section(consultation, consultation.themes()))
-  ) catch e {
+  sections = Section.all.filter(section => options.show.is_empty() or options.show.has(section))
+  print_report(report.write(consultation, consultation.themes(), sections)) catch e {
     fail Failure { exit_code: exit_output_lost, messages: ["the report is incomplete: {e.text()}"] }
   }
 }

@@ -27,14 +27,22 @@ const counts_table = """
 
 test "respondents are counted by theme" with scenarios {
   with_folders(() => {
-    expect run_command("ana ben/") == CommandResult { stdout: counts_table }
+    expect run_command("ana ben/ --show counts") == CommandResult { stdout: counts_table }
+  })
+}
+
+test "a terminal isn't sent a respondent's escape codes, but a file keeps them" with scenarios {
+  with_folders(() => {
+    for reader in ["ana", "ben"] { write_file("{reader}/3.txt", "\{shade>a\u{1b}[2J<shade}") }
+    expect run_command("ana ben").stdout.contains("> a\u{1b}[2J\n")
+    expect run_command("ana ben", has_terminal: true).stdout.contains("> a\u{fffd}[2J")
   })
 }
 
 test "a slip is a warning, and the report goes on" with scenarios {
   with_folders(() => {
     write_file("ben/2.txt", `{shade>Plant oaks by the lot.`)
-    expect run_command("ana ben") == CommandResult {
+    expect run_command("ana ben --show counts") == CommandResult {
       stdout: counts_table,
       stderr: "themes: warning: ben/2.txt:1: \{shade> is never closed, so it ends with its paragraph\n",
     }
@@ -55,6 +63,7 @@ test "there's no report unless both readers have the same texts" with scenarios 
 test "input that can't be used exits with 2" with scenarios {
   with_folders(() => {
     expect run_command("ana").exit_code == 2
+    expect run_command("ana ben --show everything").exit_code == 2
     expect run_command("ana cy") == refused(2, "cy: no such file or folder")
     expect run_command("ana ./ana/") == refused(2, "FIRST and SECOND are the same folder")
 

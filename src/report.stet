@@ -1,18 +1,26 @@
 // Writes the report's sections as plain text.
+import printf
 import unicode
 import ./consultation { Consultation }
 import ./counts
+import ./quotes { Quotation }
+import ./response { Response }
+import ./spans { Span }
 import ./theme { Theme }
+
+pub type Section = counts | quotes
+
+const nothing_found = "None.\n"
 
 // Lays out a table whose first column holds themes, and whose others hold numbers.
 fn table_of(header: List<Text>, rows: List<List<Text>>) -> Text {
-  if rows.is_empty() { return "None.\n" }
+  if rows.is_empty() { return nothing_found }
 
   alignments = List.filled_by(header.size, at => if at == 0 { unicode.Align.left } else { :right })
   unicode.format_table([header] + rows, alignments)
 }
 
-pub fn counts_section(consultation: Consultation, themes: [Theme]) -> Text {
+fn counts_section(consultation: Consultation, themes: [Theme]) -> Text {
   header: List<Text> = [
     "theme",
     consultation.first_reader,
@@ -26,4 +34,62 @@ pub fn counts_section(consultation: Consultation, themes: [Theme]) -> Text {
   })
 
   "# Respondents, out of {consultation.responses.size}\n\n" + table_of(header, rows)
+}
+
+// Says where a passage starts, so that each reader can find it in their own file.
+fn place_of(consultation: Consultation, response: Response, span: Span) -> Text {
+  first = response.first.words[span.start].line
+  second = response.second.words[span.start].line
+  place = "{printf.replace_control_chars(response.name)}, line {first}"
+  if first == second { return place }
+
+  "{place} for {consultation.first_reader} and {second} for {consultation.second_reader}"
+}
+
+// Every line of a respondent's text begins with ">", so none can pass for a part of the report.
+fn passage(consultation: Consultation, response: Response, span: Span, note: Str) -> Text {
+  var text = "{place_of(consultation, response, span)} ({note})\n"
+  for line in response.quote(span).split('\n') {
+    text.add(if line.is_empty() { ">\n" } else { "> {line}\n" })
+  }
+
+  text
+}
+
+fn paragraphs(blocks: [Text]) -> Text {
+  if blocks.is_empty() { nothing_found } else { blocks.join("\n") }
+}
+
+fn quotation_note(consultation: Consultation, quotation: Quotation) -> Text {
+  credit = match quotation.credit {
+    :first => "{consultation.first_reader} only"
+    :second => "{consultation.second_reader} only"
+    :both => "both readers"
+    :shared => "both readers, with different extents"
+  }
+
+  if quotation.has_unclosed_mark { "{credit}; unclosed mark" } else { credit }
+}
+
+fn quotes_section(consultation: Consultation, themes: [Theme]) -> Text {
+  var blocks = List<Text>()
+  for theme in themes {
+    respondents = counts.count(consultation.responses, theme).either
+    blocks.push("## {theme}: {respondents.with_noun("respondent", "respondents")}\n")
+    for response in consultation.responses {
+      for quotation in quotes.find(response, theme) {
+        note = quotation_note(consultation, quotation)
+        blocks.push(passage(consultation, response, quotation.span, note))
+      }
+    }
+  }
+
+  "# Quotations\n\n" + paragraphs(blocks)
+}
+
+pub fn write(consultation: Consultation, themes: [Theme], sections: [Section]) -> Text {
+  paragraphs(sections.map(section => match section {
+    :counts => counts_section(consultation, themes)
+    :quotes => quotes_section(consultation, themes)
+  }))
 }
