@@ -1,6 +1,7 @@
 // Writes the report's sections as plain text.
 import printf
 import unicode
+import ./agreement
 import ./consultation { Consultation }
 import ./counts
 import ./quotes { Quotation }
@@ -8,7 +9,7 @@ import ./response { Response }
 import ./spans { Span }
 import ./theme { Theme }
 
-pub type Section = counts | quotes
+pub type Section = counts | agreement | quotes
 
 const nothing_found = "None.\n"
 
@@ -34,6 +35,33 @@ fn counts_section(consultation: Consultation, themes: [Theme]) -> Text {
   })
 
   "# Respondents, out of {consultation.responses.size}\n\n" + table_of(header, rows)
+}
+
+fn agreement_section(consultation: Consultation, themes: [Theme]) -> Text {
+  header: List<Text> = [
+    "theme",
+    "both",
+    "{consultation.first_reader} only",
+    "{consultation.second_reader} only",
+    "left out",
+    "agreement",
+    "kappa",
+  ]
+  rows: List<List<Text>> = themes.map(theme => {
+    tally = agreement.tally(consultation.responses, theme)
+    [
+      "{theme}",
+      "{tally.both}",
+      "{tally.first_only}",
+      "{tally.second_only}",
+      "{tally.left_out}",
+      tally.percent().map(percent => "{percent}%") else "-",
+      tally.kappa().map(kappa => "{kappa}") else "-",
+    ]
+  })
+
+  words = consultation.responses.sum(response => response.word_count())
+  "# Agreement, over {words.with_noun("word", "words")}\n\n" + table_of(header, rows)
 }
 
 // Says where a passage starts, so that each reader can find it in their own file.
@@ -90,6 +118,7 @@ fn quotes_section(consultation: Consultation, themes: [Theme]) -> Text {
 pub fn write(consultation: Consultation, themes: [Theme], sections: [Section]) -> Text {
   paragraphs(sections.map(section => match section {
     :counts => counts_section(consultation, themes)
+    :agreement => agreement_section(consultation, themes)
     :quotes => quotes_section(consultation, themes)
   }))
 }

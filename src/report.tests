@@ -30,6 +30,17 @@ test "quotations are listed under their theme and the themes above it" {
     """
 }
 
+test "the agreement table has a dash where a figure has no value" {
+  expect section_of(:agreement, [(`{p>a b<p} c {q>d`, `{p>a<p} b c d`)]) == """
+    # Agreement, over 4 words
+
+    theme  both  ana only  ben only  left out  agreement  kappa
+    p         1         1         0         0        50%   0.50
+    q         0         0         0         1          -      -
+
+    """
+}
+
 test "a section with nothing in it says so" {
   expect section_of(each(Section.all), []).ends_with("\n\nNone.\n")
 }
