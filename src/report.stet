@@ -4,12 +4,13 @@ import unicode
 import ./agreement
 import ./consultation { Consultation }
 import ./counts
+import ./disagreements { Disagreement }
 import ./quotes { Quotation }
 import ./response { Response }
 import ./spans { Span }
 import ./theme { Theme }
 
-pub type Section = counts | agreement | quotes
+pub type Section = counts | agreement | quotes | disagreements
 
 const nothing_found = "None.\n"
 
@@ -115,10 +116,37 @@ fn quotes_section(consultation: Consultation, themes: [Theme]) -> Text {
   "# Quotations\n\n" + paragraphs(blocks)
 }
 
+fn disagreement_note(consultation: Consultation, disagreement: Disagreement) -> Text {
+  var sides = List<Text>()
+  for (reader, themes) in [
+    (consultation.first_reader, disagreement.first_only),
+    (consultation.second_reader, disagreement.second_only),
+  ] {
+    if not themes.is_empty() {
+      sides.push("{reader} only: {themes.map(Theme.text).join(", ")}")
+    }
+  }
+
+  sides.join("; ")
+}
+
+fn disagreements_section(consultation: Consultation, themes: [Theme]) -> Text {
+  var blocks = List<Text>()
+  for response in consultation.responses {
+    for disagreement in disagreements.find(response, themes) {
+      note = disagreement_note(consultation, disagreement)
+      blocks.push(passage(consultation, response, disagreement.span, note))
+    }
+  }
+
+  "# Disagreements\n\n" + paragraphs(blocks)
+}
+
 pub fn write(consultation: Consultation, themes: [Theme], sections: [Section]) -> Text {
   paragraphs(sections.map(section => match section {
     :counts => counts_section(consultation, themes)
     :agreement => agreement_section(consultation, themes)
     :quotes => quotes_section(consultation, themes)
+    :disagreements => disagreements_section(consultation, themes)
   }))
 }

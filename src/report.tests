@@ -41,6 +41,19 @@ test "the agreement table has a dash where a figure has no value" {
     """
 }
 
+test "a disagreement says which reader gave which themes" {
+  expect section_of(:disagreements, [(`{p/x>a<p/x} b`, `{q>a<q} {r>b<r}`)]) == """
+    # Disagreements
+
+    1.txt, line 1 (ana only: p, p/x; ben only: q)
+    > a
+
+    1.txt, line 1 (ben only: r)
+    > b
+
+    """
+}
+
 test "a section with nothing in it says so" {
   expect section_of(each(Section.all), []).ends_with("\n\nNone.\n")
 }
