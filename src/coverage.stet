@@ -1,5 +1,7 @@
-// Which words of a response a reader gave to a theme.
+// Which words of a response a reader gave to a theme, and which nobody marked.
 import ./reading { Mark, Reading }
+import ./response { Response }
+import ./spans { Span }
 import ./theme { Theme }
 
 // Returns, for each word, whether it's inside one of the marks that are `chosen`.
@@ -49,4 +51,19 @@ pub fn of_theme(reading: Reading, theme: Theme) -> List<Cover> {
   List.filled_by(marked.size, at => {
     if closed[at] { Cover.closed } else if marked[at] { :unclosed } else { :unmarked }
   })
+}
+
+spec fn has_any_mark(reading: Reading, position: Int) -> Bool {
+  any mark in reading.marks { mark.span.has(position) }
+}
+
+pub fn unmarked_passages(response: Response) -> List<Span> {
+  claim every at in 0..response.word_count() {
+    (has_any_mark(response.first, at) or has_any_mark(response.second, at))
+      != any span in result { span.has(at) }
+  }
+
+  first = covered(response.first, _ => true)
+  second = covered(response.second, _ => true)
+  spans.runs(List.filled_by(first.size, at => not first[at] and not second[at]))
 }

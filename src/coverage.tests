@@ -1,4 +1,4 @@
-import ./helpers { named }
+import ./helpers { marked, named }
 
 test "a theme covers the words of its own marks and its subthemes'" {
   reading = Reading.parse(`{p>a {q>b<p} c<q} {p/x>d<p/x}`)
@@ -10,4 +10,9 @@ test "a theme covers the words of its own marks and its subthemes'" {
 test "a closed mark outweighs an unclosed one" {
   expect of_theme(Reading.parse(`a {p>b {p>c<p} d`), named("p"))
     == [:unmarked, :unclosed, :closed, :unclosed]
+}
+
+test "a passage is unmarked if neither reader marked it, even with an unclosed mark" {
+  response = marked("a \{p>b<p} c d e f\n\ng", "a b c d \{q>e f\n\ng")
+  expect unmarked_passages(response).map(span => response.quote(span)) == ["a", "c d", "g"]
 }

@@ -4,13 +4,14 @@ import unicode
 import ./agreement
 import ./consultation { Consultation }
 import ./counts
+import ./coverage
 import ./disagreements { Disagreement }
 import ./quotes { Quotation }
 import ./response { Response }
 import ./spans { Span }
 import ./theme { Theme }
 
-pub type Section = counts | agreement | quotes | disagreements
+pub type Section = counts | agreement | quotes | disagreements | unmarked
 
 const nothing_found = "None.\n"
 
@@ -38,6 +39,8 @@ fn counts_section(consultation: Consultation, themes: [Theme]) -> Text {
   "# Respondents, out of {consultation.responses.size}\n\n" + table_of(header, rows)
 }
 
+fn word_total(count: Int) -> Text { count.with_noun("word", "words") }
+
 fn agreement_section(consultation: Consultation, themes: [Theme]) -> Text {
   header: List<Text> = [
     "theme",
@@ -62,7 +65,7 @@ fn agreement_section(consultation: Consultation, themes: [Theme]) -> Text {
   })
 
   words = consultation.responses.sum(response => response.word_count())
-  "# Agreement, over {words.with_noun("word", "words")}\n\n" + table_of(header, rows)
+  "# Agreement, over {word_total(words)}\n\n" + table_of(header, rows)
 }
 
 // Says where a passage starts, so that each reader can find it in their own file.
@@ -142,11 +145,25 @@ fn disagreements_section(consultation: Consultation, themes: [Theme]) -> Text {
   "# Disagreements\n\n" + paragraphs(blocks)
 }
 
+fn unmarked_section(consultation: Consultation) -> Text {
+  var blocks = List<Text>()
+  for response in consultation.responses {
+    for span in coverage.unmarked_passages(response) {
+      size = span.end - span.start
+      note = if size == response.word_count() { "whole response" } else { word_total(size) }
+      blocks.push(passage(consultation, response, span, note))
+    }
+  }
+
+  "# Unmarked passages\n\n" + paragraphs(blocks)
+}
+
 pub fn write(consultation: Consultation, themes: [Theme], sections: [Section]) -> Text {
   paragraphs(sections.map(section => match section {
     :counts => counts_section(consultation, themes)
     :agreement => agreement_section(consultation, themes)
     :quotes => quotes_section(consultation, themes)
     :disagreements => disagreements_section(consultation, themes)
+    :unmarked => unmarked_section(consultation)
   }))
 }

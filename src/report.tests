@@ -54,6 +54,19 @@ test "a disagreement says which reader gave which themes" {
     """
 }
 
+test "a response that nobody marked at all stands out" {
+  expect section_of(:unmarked, [(`{p>a<p} b c`, "a b c"), ("", ""), ("d e", "d e")]) == """
+    # Unmarked passages
+
+    1.txt, line 1 (2 words)
+    > b c
+
+    3.txt, line 1 (whole response)
+    > d e
+
+    """
+}
+
 test "a section with nothing in it says so" {
   expect section_of(each(Section.all), []).ends_with("\n\nNone.\n")
 }
