@@ -7,6 +7,7 @@ import printf
 import system
 import ./consultation { Consultation, Folder, Incomparable }
 import ./report { Section }
+import ./theme { Theme }
 
 // Gathers and compares the themes that two readers marked in the same responses. FIRST and SECOND
 // are the readers' folders, with a text file for each response. Mark a passage {parking>like
@@ -15,9 +16,12 @@ data Options {
   first: cli.File,
   second: cli.File,
   show: List<Section>,  // print only this section
+  theme: List<Text>,    // print only this theme and its subthemes
 }
 
-Options is cli.Cli { first as "FIRST", second as "SECOND", show as "--show" }
+Options is cli.Cli {
+  first as "FIRST", second as "SECOND", show as "--show", theme as "--theme NAME"
+}
 
 const exit_incomparable: u8 = 1
 const exit_bad_input: u8 = 2
@@ -54,6 +58,20 @@ fn read_consultation(options: Options) -> Consultation {
   Consultation(read_folder(first, options.first.path()), read_folder(second, options.second.path()))
 }
 
+// A name that nobody used is refused, since a report of nothing would look like a finding.
+fn choose_themes(used: [Theme], names: [Text]) -> List<Theme> {
+  var chosen = List<Theme>()
+  for name in names {
+    if Theme.parse(name) is some(named) and used.has(named) {
+      chosen.push(named)
+    } else {
+      fail Failure { exit_code: exit_bad_input, messages: ["nobody marked the theme \"{name}\""] }
+    }
+  }
+
+  used.filter(each => chosen.is_empty() or chosen.any(named => named.includes(each)))
+}
+
 fn tell(message: Str) { Log.line("themes: {system.unquoted_line(message)}") }
 
 // A response may hold escape codes, which a terminal would obey. A file or a pipe gets every byte.
@@ -77,10 +95,11 @@ fn run(options: Options) {
     }
   }
 
+  themes = choose_themes(consultation.themes(), options.theme)
   for warning in consultation.warnings() { tell("warning: {warning}") }
 
   sections = Section.all.filter(section => options.show.is_empty() or options.show.has(section))
-  print_report(report.write(consultation, consultation.themes(), sections)) catch e {
+  print_report(report.write(consultation, themes, sections)) catch e {
     fail Failure { exit_code: exit_output_lost, messages: ["the report is incomplete: {e.text()}"] }
   }
 }

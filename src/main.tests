@@ -31,6 +31,26 @@ test "respondents are counted by theme" with scenarios {
   })
 }
 
+test "--theme keeps a theme and its subthemes, and doesn't make other themes unmarked"
+    with scenarios {
+  with_folders(() => {
+    expect run_command("ana ben --theme Parking --show unmarked --show counts").stdout == """
+      # Respondents, out of 2
+
+      theme         ana  ben  both  either
+      parking         2    1     1       2
+      parking/cost    1    0     0       1
+
+      # Unmarked passages
+
+      1.txt, line 1 (1 word)
+      > Thanks.
+
+      """
+    expect run_command("ana ben --theme park") == refused(2, `nobody marked the theme "park"`)
+  })
+}
+
 test "a terminal isn't sent a respondent's escape codes, but a file keeps them" with scenarios {
   with_folders(() => {
     for reader in ["ana", "ben"] { write_file("{reader}/3.txt", "\{shade>a\u{1b}[2J<shade}") }
