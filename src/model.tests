@@ -1,0 +1,227 @@
+// Compares the whole report with a slow, plain model, on generated responses. The model works from
+// the generated words and tags, and shares no code with the program.
+import ./helpers { consulted }
+import ./report
+
+table Topic | label: Str {
+  park      | "park"
+  dogs      | "park/dogs"
+  play      | "park/play"
+  parking   | "parking"
+}
+
+table Spelling | text: Str {
+  plain        | "oak"
+  punctuated   | "(Café),"
+  bracketed    | `{sic}`
+  symbol       | ">"
+}
+
+table Spacing | text: Str {
+  space       | " "
+  line        | "\n"
+  paragraph   | "\n\n"
+}
+
+// The tags that one reader put before and after a word.
+data Tags { opens: Topic?, closes: Topic? }
+data Slot { spacing: Spacing, spelling: Spelling, ana: Tags, ben: Tags }
+type Slots = List<Slot> where it.size <= 12
+type Responses = List<Slots> where it.size <= 3
+type Reader = ana | ben
+
+fn Slot.tags(self, reader: Reader) -> Tags {
+  if reader == :ana { @ana } else { @ben }
+}
+
+fn typed_by(reader: Reader, slots: [Slot]) -> Text {
+  var text = ""
+  for at, slot in slots {
+    if at > 0 { text.add(slot.spacing.text) }
+    if slot.tags(reader).opens is some(topic) { text.add("\{{topic.label}>") }
+    text.add(slot.spelling.text)
+    if slot.tags(reader).closes is some(topic) { text.add("<{topic.label}}") }
+  }
+
+  text
+}
+
+fn is_under(topic: Topic, theme: Topic) -> Bool {
+  topic == theme or (theme == :park and topic is :dogs | :play)
+}
+
+// Returns the word at which the tags of a topic balance again.
+fn closed_at(slots: [Slot], reader: Reader, topic: Topic, start: Int) -> Int? {
+  var depth = 0
+  for at in start..slots.size {
+    if slots[at].tags(reader).opens == topic { depth += 1 }
+    if slots[at].tags(reader).closes == topic { depth -= 1 }
+    if depth == 0 { return at }
+  }
+
+  none
+}
+
+type State = bare | doubtful | sure
+
+fn state(slots: [Slot], reader: Reader, theme: Topic, at: Int) -> State {
+  var found = State.bare
+  for start in 0..=at {
+    topic = slots[start].tags(reader).opens else continue
+    if not is_under(topic, theme) { continue }
+
+    if closed_at(slots, reader, topic, start) is some(end) {
+      if at <= end { return :sure }
+    } else if slots[start + 1..at + 1].all(slot => slot.spacing != :paragraph) {
+      found = :doubtful
+    }
+  }
+
+  found
+}
+
+// Returns Ana's and Ben's state for each word.
+fn states(slots: [Slot], theme: Topic) -> List<(State, State)> {
+  List.filled_by(slots.size, at => (state(slots, :ana, theme, at), state(slots, :ben, theme, at)))
+}
+
+fn is_whole_run(flags: [Bool], start: Int, end: Int) -> Bool {
+  flags[start..end].all(flag => flag) and flags.get(start - 1) != true and flags.get(end) != true
+}
+
+// Lists each stretch of words for which `note` has something to say.
+fn passages(number: Int, slots: [Slot], note: fn(Int, Int) -> Text?) -> Text {
+  var text = "", line = 1
+  for start, first in slots {
+    if start > 0 { line += first.spacing.text.count("\n") }
+    for end in start + 1..=slots.size {
+      said = note(start, end) else continue
+      rest = slots[start + 1..end].map(slot => slot.spacing.text + slot.spelling.text).join("")
+      text.add("{number}.txt, line {line} ({said})\n")
+      text.add("> {first.spelling.text}{rest.replace("\n", "\n> ")}\n")
+    }
+  }
+
+  text
+}
+
+fn respondents(responses: [Slots], theme: Topic, counts: fn(Bool, Bool) -> Bool) -> Int {
+  responses.count(slots => {
+    all = states(slots, theme)
+    counts(all.any(pair => pair.0 != :bare), all.any(pair => pair.1 != :bare))
+  })
+}
+
+fn counts_row(responses: [Slots], theme: Topic) -> Text {
+  ana = respondents(responses, theme, (a, _) => a)
+  ben = respondents(responses, theme, (_, b) => b)
+  both = respondents(responses, theme, (a, b) => a and b)
+  "{theme.label} {ana} {ben} {both} {ana + ben - both}\n"
+}
+
+fn agreement_row(responses: [Slots], theme: Topic) -> Text {
+  all = responses.flat_map(slots => states(slots, theme))
+  kept = all.filter(pair => pair.0 != :doubtful and pair.1 != :doubtful)
+  ana = kept.count(pair => pair.0 == :sure)
+  ben = kept.count(pair => pair.1 == :sure)
+  both = kept.count(pair => pair == (:sure, :sure))
+  percent = if ana + ben == 0 { "-" } else { "{100 * both / (ana + ben - both)}%" }
+
+  // Kappa is (observed - chance) / (1 - chance). Here each term is multiplied by n * n.
+  n = kept.size
+  observed = n * kept.count(pair => pair.0 == pair.1)
+  chance = ana * ben + (n - ana) * (n - ben)
+  kappa = if chance == n * n {
+    "-"
+  } else {
+    (F64((100 * (observed - chance)).floor_div(n * n - chance)) / 100.0).to_fixed(2)
+  }
+
+  "{theme.label} {both} {ana - both} {ben - both} {all.size - n} {percent} {kappa}\n"
+}
+
+fn quotation_note(all: [(State, State)], start: Int, end: Int) -> Text? {
+  if not is_whole_run(all.map(pair => pair != (:bare, :bare)), start, end) { return none }
+
+  run = all[start..end]
+  credit = match (run.count(pair => pair.0 != :bare), run.count(pair => pair.1 != :bare)) {
+    (_, 0) => "ana only"
+    (0, _) => "ben only"
+    (ana, ben) if ana + ben == 2 * run.size => "both readers"
+    else => "both readers, with different extents"
+  }
+
+  is_unclosed = run.any(pair => pair.0 == :doubtful or pair.1 == :doubtful)
+  credit + if is_unclosed { "; unclosed mark" } else { "" }
+}
+
+fn disagreement_note(by_theme: [(Topic, List<(State, State)>)], start: Int, end: Int) -> Text? {
+  var sides = List<Text>()
+  for reader in Reader.all {
+    alone: (State, State) = if reader == :ana { (:sure, :bare) } else { (:bare, :sure) }
+    themes = by_theme.filter(each => is_whole_run(each.1.map(pair => pair == alone), start, end))
+    if themes.is_empty() { continue }
+    sides.push("{reader.name} only: {themes.map(each => each.0.label).join(", ")}")
+  }
+
+  if sides.is_empty() { none } else { sides.join("; ") }
+}
+
+fn words(count: Int) -> Text {
+  if count == 1 { "1 word" } else { "{count} words" }
+}
+
+fn unmarked_note(is_bare: [Bool], start: Int, end: Int) -> Text? {
+  if not is_whole_run(is_bare, start, end) { return none }
+  if end - start == is_bare.size { "whole response" } else { words(end - start) }
+}
+
+fn section(title: Str, header: Str, body: Str) -> Text {
+  if body.is_empty() { "# {title}\nNone.\n" } else { "# {title}\n{header}\n{body}" }
+}
+
+fn expected_report(responses: [Slots]) -> Text {
+  var counts = "", agreement = "", quotes = "", disagreements = "", unmarked = ""
+  for theme in Topic.all {
+    total = respondents(responses, theme, (a, b) => a or b)
+    if total == 0 { continue }
+
+    counts.add(counts_row(responses, theme))
+    agreement.add(agreement_row(responses, theme))
+    quotes.add("## {theme.label}: {total} respondent{if total == 1 { "" } else { "s" }}\n")
+    for index, slots in responses {
+      all = states(slots, theme)
+      quotes.add(passages(index + 1, slots, (start, end) => quotation_note(all, start, end)))
+    }
+  }
+
+  for index, slots in responses {
+    by_theme = Topic.all.map(theme => (theme, states(slots, theme)))
+    is_bare = List.filled_by(slots.size, at => by_theme.all(each => each.1[at] == (:bare, :bare)))
+    disagreements.add(
+      passages(index + 1, slots, (start, end) => disagreement_note(by_theme, start, end))
+    )
+    unmarked.add(passages(index + 1, slots, (start, end) => unmarked_note(is_bare, start, end)))
+  }
+
+  agreement_title = "Agreement, over {words(responses.sum(slots => slots.size))}"
+  section("Respondents, out of {responses.size}", "theme ana ben both either", counts)
+    + section(agreement_title, "theme both ana only ben only left out agreement kappa", agreement)
+    + section("Quotations", "", quotes)
+    + section("Disagreements", "", disagreements)
+    + section("Unmarked passages", "", unmarked)
+}
+
+// Drops blank lines and the tables' padding, which report.tests covers.
+fn without_layout(text: Str) -> List<Text> {
+  text.lines().filter(line => not line.is_empty()).map(line => {
+    if line.starts_with("> ") and line != "> " { "{line}" } else { line.words().list().join(" ") }
+  })
+}
+
+test "the whole report matches the model" (responses: Responses) {
+  copies = responses.map(slots => (typed_by(:ana, slots), typed_by(:ben, slots)))
+  consultation = consulted(copies.map(pair => (pair.0[..], pair.1[..])))
+  actual = report.write(consultation, consultation.themes(), report.Section.all)
+  expect without_layout(actual) == without_layout(expected_report(responses))
+}
