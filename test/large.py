@@ -1,0 +1,51 @@
+#!/usr/bin/env python3
+"""Runs the built program on more than a town would receive, and checks the figures and quotations."""
+import os
+import random
+import subprocess
+from pathlib import Path
+
+RESPONSES = 1000
+PARAGRAPH_WORDS = 100
+THEMES = [f"theme{main}/part{sub}" for main in range(10) for sub in range(5)]
+
+rng = random.Random(1)
+respondents = {}  # The responses that raise each theme.
+submitted = {}
+for reader in ("ana", "ben"):
+    Path(reader).mkdir()
+
+for number in range(RESPONSES):
+    name = f"{number:04}.txt"
+    copies = {"ana": [], "ben": []}
+    paragraphs = []
+    # The first response is a consultant's report of 100,000 words.
+    for _ in range(1000 if number == 0 else 10):
+        words = [f"w{rng.randrange(9999)}é," for _ in range(PARAGRAPH_WORDS)]
+        paragraphs.append(" ".join(words))
+        for copy in copies.values():
+            marked = list(words)
+            for theme in rng.sample(THEMES, 3):
+                first = rng.randrange(PARAGRAPH_WORDS)
+                last = rng.randrange(first, PARAGRAPH_WORDS)
+                marked[first] = "{" + theme + ">" + marked[first]
+                marked[last] += "<" + theme + "}"
+                for counted in (theme, theme.split("/")[0]):
+                    respondents.setdefault(counted, set()).add(name)
+            copy.append(" ".join(marked))
+    submitted[name] = "\n\n".join(paragraphs)
+    for reader, copy in copies.items():
+        Path(reader, name).write_text("\n\n".join(copy), encoding="utf-8")
+
+run = subprocess.run([os.environ["PROGRAM"], "ana", "ben"], capture_output=True, timeout=60)
+assert (run.returncode, run.stderr) == (0, b""), run.stderr
+blocks = run.stdout.decode().split("\n\n")
+
+rows = [line.split() for line in blocks[1].splitlines()[1:]]
+assert {row[0]: int(row[4]) for row in rows} == {t: len(found) for t, found in respondents.items()}
+
+passages = [block.splitlines() for block in blocks if "\n> " in block]
+assert len(passages) > RESPONSES
+for heading, *lines in passages:
+    quotation = "\n".join(line[2:] for line in lines)
+    assert quotation in submitted[heading.split(",")[0]], heading
