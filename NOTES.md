@@ -26,3 +26,25 @@ SPEC.md leaves these open. Each has the answer that the program follows today.
 5. A mark covers the words between its own two ends, however other marks overlap or cross it.
 6. No word goes missing: it's quoted under each theme that it was given, or else listed as unmarked.
 7. Every word that only one reader gave a theme is shown as a disagreement, and no other word is.
+
+## Other rules
+- Words end at spaces, and after a long dash or an ellipsis. Each Chinese or Japanese character is a
+  word, and so is a symbol that stands alone, such as a bullet.
+- A mark takes a whole word, with its punctuation, if it holds any of the word's letters or digits.
+- A closing tag closes the latest open mark of exactly its theme. One that closes nothing, and a
+  mark that holds no words, are ignored with a warning.
+- A tag's name can't begin or end with a space, or hold any of `{}<>`. A mistyped tag is text, so it
+  shows up as a difference between the copies.
+- A line that holds only tags isn't blank, so it doesn't end a paragraph.
+- A quotation shows any run of spaces as one space. It keeps paragraph breaks, and the line breaks
+  that both copies have.
+- Marks of one theme that overlap or touch are quoted as one passage.
+- On a terminal, control characters and direction marks in a quotation are shown as U+FFFD. A file
+  or a pipe gets them unchanged.
+- Agreement and kappa are rounded down, and are shown as `-` where they have no value.
+- Themes are printed in lower case. Themes and responses are sorted by their characters' codes, so
+  10.txt comes before 2.txt.
+- Names in a folder that begin with a dot are skipped. Anything else has to be a response, so a
+  subfolder is refused.
+- Readers are named after their folders. Giving the same folder twice is refused.
+- `--theme` refuses a theme that nobody marked, and doesn't change which passages are unmarked.

@@ -18,6 +18,11 @@ expect_text() {
   grep -qF -- "$2" "$1" || { echo "expected '$2' in $1, but got: $(cat "$1")"; exit 1; }
 }
 
+sample=$(dirname "$0")/../sample
+expect_exit 0 "$PROGRAM" "$sample/ana" "$sample/ben"
+diff "$sample/report.txt" out
+expect_text err 'ben/002.txt:1: {shade> is never closed'
+
 mkdir ana ben
 echo '{shade>Plant oaks.<shade}' > ana/1.txt
 echo 'Plant oaks.' > ben/1.txt
