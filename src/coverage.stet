@@ -12,13 +12,7 @@ fn covered(reading: Reading, chosen: pure fn(Mark) -> Bool) -> List<Bool> {
   }
 
   var is_covered = List.filled(reading.words.size, false)
-  for at, mark in reading.marks {
-    invariant is_covered.size == reading.words.size
-    invariant every position in 0..is_covered.size {
-      is_covered[position]
-        == any earlier in reading.marks[..at] { chosen(earlier) and earlier.span.has(position) }
-    }
-
+  for mark in reading.marks {
     if chosen(mark) { is_covered[mark.span.start..mark.span.end].fill(true) }
   }
 

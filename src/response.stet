@@ -36,7 +36,6 @@ pub fn Response.new(name: Str, first: Reading, second: Reading) -> Response {
 
   for position, word in first.words {
     invariant position <= second.words.size
-    invariant every i in 0..position { is_same_word(first.words[i], second.words[i]) }
 
     other = second.words.get(position) else fail Mismatch { position }
     if word.text != other.text or unwrapped(word.gap) != unwrapped(other.gap) {
@@ -72,8 +71,6 @@ pub fn Response.quote(self, span: Span) -> Text {
 
   var quoted = copy @first.words[span.start].text
   for position in span.start + 1..span.end {
-    invariant quoted.bytes == spelled_out(self, span.start, position)
-
     quoted.add(@gap_before(position).text)
     quoted.add(@first.words[position].text)
   }

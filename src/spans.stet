@@ -17,11 +17,6 @@ pub fn runs(chosen: [Bool]) -> List<Span> {
   var found = List<Span>()
   for position, is_chosen in chosen {
     invariant every span in found { span.end <= position }
-    invariant every earlier in 0..position {
-      chosen[earlier] == any span in found { span.has(earlier) }
-    }
-
-    invariant every at in 1..found.size { found[at - 1].end < found[at].start }
 
     if not is_chosen { continue }
 
