@@ -42,7 +42,7 @@ or input that can't be read, and 3 if the report couldn't be written.
 ## What's proved and what's tested
 Given the words and marks that were read from the files, these are proved:
 - A response adds one to a theme's count if it has any mark of that theme or its subthemes, and
-  otherwise nothing. A subtheme never has more respondents than its theme.
+  otherwise nothing. A subtheme's `either` count is never above its theme's.
 - Two copies are accepted exactly when they have the same words and paragraph breaks, and spaces in
   the same places. A line break counts as a space.
 - An unclosed mark ends where its paragraph does. If only unclosed marks of a reader's give a word
@@ -51,7 +51,7 @@ Given the words and marks that were read from the files, these are proved:
   quotation has its passage's words unchanged and in order.
 - A theme's disagreements hold exactly the other words that only one reader gave it, and the
   unmarked passages exactly the words outside every mark.
-- Agreement is 100% only if there's no disagreement on that theme.
+- Rounding never turns less than full agreement into 100%.
 
 The rest is only tested: reading the files into words and marks, pairing the files, listing the
 themes, adding up the agreement figures, the spacing in quotations, and putting the report together.
