@@ -57,10 +57,33 @@ pub data Tally {
   left_out: Size = 0,
 }
 
+spec fn Tally.size(self) -> Int { @both + @first_only + @second_only + @neither + @left_out }
+
+// How many words of all the responses have this verdict.
+spec fn words_judged(responses: [Response], theme: Theme, verdict: Verdict) -> Int {
+  responses.sum(response => {
+    range_list(0, response.word_count()).count(at => verdict_at(response, theme, at) == verdict)
+  })
+}
+
 pub fn tally(responses: [Response], theme: Theme) -> Tally {
+  claim result.both == words_judged(responses, theme, :both)
+  claim result.first_only == words_judged(responses, theme, :first_only)
+  claim result.second_only == words_judged(responses, theme, :second_only)
+  claim result.neither == words_judged(responses, theme, :neither)
+  claim result.left_out == words_judged(responses, theme, :left_out)
+
+  // A word that's left out is in none of the other figures, and no word is lost.
+  claim result.size() == responses.sum(response => response.word_count())
+
   var total = Tally {}
-  for response in responses {
-    for verdict in verdicts(response, theme) {
+  for done, response in responses {
+    invariant total.size() == responses[..done].sum(each => each.word_count())
+
+    spec before = total.size()
+    for at, verdict in verdicts(response, theme) {
+      invariant total.size() == before + at
+
       match verdict {
         :both => total.both += 1
         :first_only => total.first_only += 1
@@ -74,9 +97,16 @@ pub fn tally(responses: [Response], theme: Theme) -> Tally {
   total
 }
 
+spec fn is_rounded_down(quotient: Int, dividend: Int, divisor: Int) -> Bool {
+  quotient * divisor <= dividend < (quotient + 1) * divisor
+}
+
 // Of the words that either reader marked, the percentage that both did, rounded down.
 pub fn Tally.percent(self) -> Int? {
   claim (result is none) == (@both + @first_only + @second_only == 0)
+  claim if result is some(percent) {
+    is_rounded_down(percent, 100 * @both, @both + @first_only + @second_only)
+  }
 
   // Rounding never hides a disagreement.
   claim (result == 100) == (@both > 0 and @first_only + @second_only == 0)
@@ -89,6 +119,20 @@ pub type Kappa = Decimal(2)
 
 // Cohen's kappa, rounded down. It has no value if both readers marked every word, or none.
 pub fn Tally.kappa(self) -> Kappa? {
+  // The textbook's (observed - chance) / (1 - chance), with each term multiplied by n * n.
+  spec n = @both + @first_only + @second_only + @neither
+  spec observed = n * (@both + @neither)
+  spec chance = (@both + @first_only) * (@both + @second_only)
+    + (@neither + @second_only) * (@neither + @first_only)
+
+  claim (result is none) == (@both == n or @neither == n)
+  claim if result is some(kappa) {
+    is_rounded_down(kappa.units, 100 * (observed - chance), n * n - chance)
+  }
+
+  // Rounding never hides a disagreement.
+  claim if result is some(kappa) { (kappa == 1.00) == (@first_only + @second_only == 0) }
+
   (both, neither) = (i128(@both), i128(@neither))
   (first, second) = (i128(@first_only), i128(@second_only))
   possible = (both + first) * (first + neither) + (both + second) * (second + neither)
