@@ -1,6 +1,5 @@
 // Compares the two readers' coverage of a theme, word by word.
-import ./coverage { Cover, is_in_closed_mark, is_marked }
-import ./reading { Reading }
+import ./coverage { Cover, is_in_closed_mark, is_in_doubt, is_marked }
 import ./response { Response }
 import ./theme { Theme }
 
@@ -13,10 +12,6 @@ table verdict_for(first: Cover, second: Cover) -> Verdict {
   :closed   | :unmarked => :first_only
   :unmarked | :closed   => :second_only
   :unmarked | :unmarked => :neither
-}
-
-spec fn is_in_doubt(reading: Reading, theme: Theme, at: Int) -> Bool {
-  is_marked(reading, theme, at) and not is_in_closed_mark(reading, theme, at)
 }
 
 // What a word's verdict has to be, in terms of the marks.

@@ -32,6 +32,10 @@ pub spec fn is_in_closed_mark(reading: Reading, theme: Theme, position: Int) -> 
   }
 }
 
+pub spec fn is_in_doubt(reading: Reading, theme: Theme, at: Int) -> Bool {
+  is_marked(reading, theme, at) and not is_in_closed_mark(reading, theme, at)
+}
+
 // Returns how each word is covered by the theme and its subthemes.
 pub fn of_theme(reading: Reading, theme: Theme) -> List<Cover> {
   claim result.size == reading.words.size

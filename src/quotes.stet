@@ -1,5 +1,6 @@
 // The passages of a response that belong to a theme.
-import ./coverage { Cover, is_marked }
+import ./coverage { Cover, is_in_doubt, is_marked }
+import ./reading { Reading }
 import ./response { Response }
 import ./spans { Span }
 import ./theme { Theme }
@@ -15,6 +16,26 @@ fn credit_for(first: [Cover], second: [Cover]) -> Credit {
   if first.has(:unmarked) or second.has(:unmarked) { :shared } else { :both }
 }
 
+spec fn marked_any(reading: Reading, theme: Theme, span: Span) -> Bool {
+  any at in span.start..span.end { is_marked(reading, theme, at) }
+}
+
+spec fn marked_all(reading: Reading, theme: Theme, span: Span) -> Bool {
+  every at in span.start..span.end { is_marked(reading, theme, at) }
+}
+
+spec fn is_fair(credit: Credit, response: Response, theme: Theme, span: Span) -> Bool {
+  (first, second) = (response.first, response.second)
+  match credit {
+    :first => marked_all(first, theme, span) and not marked_any(second, theme, span)
+    :second => marked_all(second, theme, span) and not marked_any(first, theme, span)
+    :both => marked_all(first, theme, span) and marked_all(second, theme, span)
+    :shared => marked_any(first, theme, span)
+      and marked_any(second, theme, span)
+      and not (marked_all(first, theme, span) and marked_all(second, theme, span))
+  }
+}
+
 // Marks that overlap or touch make one passage, so that nobody is quoted twice under a theme.
 pub fn find(response: Response, theme: Theme) -> List<Quotation> {
   claim every at in 0..response.word_count() {
@@ -23,6 +44,13 @@ pub fn find(response: Response, theme: Theme) -> List<Quotation> {
   }
 
   claim every at in 1..result.size { result[at - 1].span.end < result[at].span.start }
+  claim every quotation in result { quotation.span.end <= response.word_count() }
+  claim every quotation in result { is_fair(quotation.credit, response, theme, quotation.span) }
+  claim every quotation in result {
+    quotation.has_unclosed_mark == any at in quotation.span.start..quotation.span.end {
+      is_in_doubt(response.first, theme, at) or is_in_doubt(response.second, theme, at)
+    }
+  }
 
   first = coverage.of_theme(response.first, theme)
   second = coverage.of_theme(response.second, theme)
