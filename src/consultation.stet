@@ -1,4 +1,7 @@
 // All the responses, gathered from the two readers' folders.
+import ./counts { has_theme }
+import ./coverage
+import ./quotes
 import ./reading { Reading }
 import ./response { Mismatch, Response }
 import ./theme { Theme }
@@ -55,14 +58,75 @@ pub fn Consultation.new(first: Folder, second: Folder) -> Consultation {
   Consultation { first_reader: first.reader, second_reader: second.reader, responses }
 }
 
-// Returns each theme that either reader used, and the themes above those, in order.
-pub fn Consultation.themes(self) -> List<Theme> {
-  var used = Set<Theme>()
-  for response in @responses {
-    for mark in response.first.marks + response.second.marks { used.add(mark.theme) }
+spec fn has_mark_of(response: Response, theme: Theme) -> Bool {
+  (any mark in response.first.marks { mark.theme == theme })
+    or any mark in response.second.marks { mark.theme == theme }
+}
+
+fn Consultation.marked_themes(self) -> Set<Theme> {
+  claim every theme: Theme {
+    result.has(theme) == any response in @responses { has_mark_of(response, theme) }
   }
 
-  Set.of(used.keys().flat_map(theme => theme.lineage())).keys().sorted()
+  var used = Set<Theme>()
+  for done, response in @responses {
+    invariant every theme: Theme {
+      used.has(theme) == any each in @responses[..done] { has_mark_of(each, theme) }
+    }
+
+    spec before = used
+    marks = response.first.marks + response.second.marks
+    for at, mark in marks {
+      invariant every theme: Theme {
+        used.has(theme) == (before.has(theme) or any each in marks[..at] { each.theme == theme })
+      }
+
+      used.add(mark.theme)
+    }
+  }
+
+  used
+}
+
+// Returns the themes and those above them, each once and in order.
+fn with_parents(themes: [Theme]) -> List<Theme> {
+  claim every theme: Theme {
+    result.has(theme) == any each in themes { theme.includes(each) }
+  }
+
+  claim result.all_distinct(theme => theme)
+
+  Set.of(themes.flat_map(theme => theme.lineage())).keys().sorted()
+}
+
+// Returns each theme that either reader used, and the themes above those, in order.
+pub fn Consultation.themes(self) -> List<Theme> {
+  claim every theme: Theme {
+    result.has(theme) == any response in @responses {
+      has_theme(response.first, theme) or has_theme(response.second, theme)
+    }
+  }
+
+  claim result.all_distinct(theme => theme)
+
+  with_parents(@marked_themes().keys())
+}
+
+// A word is quoted under one of the listed themes, or else listed as unmarked, and never both.
+pub proof fn no_word_goes_missing(consultation: Consultation, response: Response, at: Int) {
+  require consultation.responses.has(response) and 0 <= at < response.word_count()
+
+  claim (any span in coverage.unmarked_passages(response) { span.has(at) })
+    != any theme in consultation.themes() {
+      any quotation in quotes.find(response, theme) { quotation.span.has(at) }
+    }
+
+  marks = response.first.marks + response.second.marks
+  if marks.first_where(mark => mark.span.has(at)) is some(mark) {
+    prove mark.theme.includes(mark.theme)
+    prove consultation.themes().has(mark.theme)
+    prove any quotation in quotes.find(response, mark.theme) { quotation.span.has(at) }
+  }
 }
 
 fn slip_warnings(reader: Str, name: Str, reading: Reading) -> List<Text> {

@@ -10,7 +10,7 @@ fn raises(reading: Reading, theme: Theme) -> Bool {
   reading.marks.any(mark => theme.includes(mark.theme))
 }
 
-spec fn has_theme(reading: Reading, theme: Theme) -> Bool {
+pub spec fn has_theme(reading: Reading, theme: Theme) -> Bool {
   any mark in reading.marks { theme.includes(mark.theme) }
 }
 

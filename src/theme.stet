@@ -3,6 +3,7 @@ import unicode
 
 // A theme such as `parking`, or a subtheme such as `parking/cost`, which has two parts.
 pub type Theme { pub readonly parts: List<Text> }
+  claim @parts.size > 0
 
 // A theme sorts directly before its subthemes.
 pub Theme is Ordered
@@ -32,5 +33,7 @@ pub fn Theme.includes(self, other: Theme) -> Bool {
 
 // Returns the themes that include this one, from its main theme down to itself.
 pub fn Theme.lineage(self) -> List<Theme> {
+  claim every other: Theme { result.has(other) == other.includes(self) }
+
   List.filled_by(@parts.size, last => Theme { parts: copy @parts[..last + 1] })
 }
