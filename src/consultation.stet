@@ -3,7 +3,7 @@ import ./counts { has_theme }
 import ./coverage
 import ./quotes
 import ./reading { Reading }
-import ./response { Mismatch, Response }
+import ./response { Mismatch, Response, is_same_text }
 import ./theme { Theme }
 
 // One reader's marked copies, by file name.
@@ -32,7 +32,24 @@ fn excerpt(reader: Str, reading: Reading, other: Reading, position: Size) -> Tex
 
 data Problem { text: Text }
 
+spec fn is_read_from(response: Response, first: Folder, second: Folder) -> Bool {
+  first.files.get(response.name) is some(first_text)
+    and second.files.get(response.name) is some(second_text)
+    and response.first == Reading.parse(first_text)
+    and response.second == Reading.parse(second_text)
+}
+
+// A reader has no copy of this response, or the two copies differ.
+spec fn is_at_fault(name: Str, first: Folder, second: Folder) -> Bool {
+  first_text = first.files.get(name) else return true
+  second_text = second.files.get(name) else return true
+  not is_same_text(Reading.parse(first_text).words, Reading.parse(second_text).words)
+}
+
 fn compare(name: Str, first: Folder, second: Folder) -> Response {
+  claim fails == is_at_fault(name, first, second)
+  claim if succeeds { result.name == name and is_read_from(result, first, second) }
+
   first_text = first.files.get(name) else fail Problem { text: "{first.reader} has no copy" }
   second_text = second.files.get(name) else fail Problem { text: "{second.reader} has no copy" }
   first_copy = Reading.parse(first_text)
@@ -44,9 +61,53 @@ fn compare(name: Str, first: Folder, second: Folder) -> Response {
   }
 }
 
+spec fn is_listed(name: Str, problems: [Text]) -> Bool {
+  any problem in problems { problem.bytes.starts_with(name.bytes + ": ".bytes) }
+}
+
+fn names_in(first: Folder, second: Folder) -> List<Text> {
+  claim every name: Text {
+    result.has(name) == (first.files.has(name) or second.files.has(name))
+  }
+
+  claim result.all_distinct(name => name)
+
+  Set.of(first.files.keys() + second.files.keys()).keys().sorted()
+}
+
 pub fn Consultation.new(first: Folder, second: Folder) -> Consultation {
+  // No file is left out, and none counts twice.
+  claim if succeeds {
+    result.responses.map(response => response.name) == names_in(first, second)
+  }
+
+  claim if succeeds {
+    every response in result.responses { is_read_from(response, first, second) }
+  }
+
+  claim if succeeds {
+    result.first_reader == first.reader and result.second_reader == second.reader
+  }
+
+  // It fails just when a response is at fault, and then it names each one that is.
+  claim fails == any name in names_in(first, second) { is_at_fault(name, first, second) }
+  claim if fails Incomparable { problems } {
+    every name in names_in(first, second) {
+      if is_at_fault(name, first, second) { is_listed(name, problems) }
+    }
+  }
+
   var responses = List<Response>(), problems = List<Text>()
-  for name in Set.of(first.files.keys() + second.files.keys()).keys().sorted() {
+  names = names_in(first, second)
+  for done, name in names {
+    invariant problems.is_empty() or any each in names[..done] { is_at_fault(each, first, second) }
+    invariant every each in names[..done] {
+      if is_at_fault(each, first, second) { is_listed(each, problems) }
+    }
+
+    invariant if problems.is_empty() { responses.map(response => response.name) == names[..done] }
+    invariant every response in responses { is_read_from(response, first, second) }
+
     responses.push(compare(name, first, second) catch problem {
       problems.push("{name}: {problem.text}")
       continue

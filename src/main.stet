@@ -40,8 +40,24 @@ fn reader_names(first_path: Str, second_path: Str) -> (Str, Str) {
 }
 
 fn read_folder(reader: Str, path: Path) -> Folder {
+  // Only hidden names are skipped, and a file that can't be read stops the run.
+  claim if succeeds {
+    any io.list_names(listed) returned listing {
+      listed == path and every name: Text {
+        result.files.has(name) == (listing.has(name) and not name.starts_with("."))
+      }
+    }
+  }
+
+  claim if succeeds { io.read_text never failed }
+
   var files = Map<Text, Text>()
-  for name in io.list_names(path) {
+  names = io.list_names(path)
+  for done, name in names {
+    invariant every each: Text {
+      files.has(each) == (names[..done].has(each) and not each.starts_with("."))
+    }
+
     if not name.starts_with(".") { files[name] = io.read_text("{path}/{name}") }
   }
 

@@ -80,6 +80,46 @@ test "there's no report unless both readers have the same texts" with scenarios 
   })
 }
 
+test "a file is a response whatever its name, and even if it's empty" with scenarios {
+  with_folders(() => {
+    name = each("3", "3.md", "3.TXT", "1.txt~", "#3#", "_3", "-3", "a b.v2.txt", "Åsa.txt")
+    (one, other) = each(("ana", "ben"), ("ben", "ana"))
+    write_file("{one}/{name}", "")
+    expect run_command("ana ben") == refused(1, "{name}: {other} has no copy")
+
+    write_file("{other}/{name}", "")
+    expect run_command("ana ben").stdout.starts_with("# Respondents, out of 3\n")
+
+    for reader in [one, other] { write_file("{reader}/{name}", "No towers.") }
+    expect run_command("ana ben").stdout
+      .contains("\n{name}, line 1 (whole response)\n> No towers.\n")
+  })
+}
+
+test "a subfolder is refused, so that the responses in it aren't overlooked" with scenarios {
+  with_folders(() => {
+    for reader in ["ana", "ben"] { write_file("{reader}/late/3.txt", "No towers.") }
+    expect run_command("ana ben") == refused(2, "ana/late: it's a folder")
+  })
+}
+
+test "every response that's at fault is listed" with scenarios {
+  with_folders(() => {
+    write_file("ana/0", "No")
+    write_file("ben/2.txt", "Plant oaks by the")
+    write_file("ben/3", "Yes")
+    expect run_command("ana ben") == CommandResult {
+      exit_code: 1,
+      stderr: """
+        themes: 0: ben has no copy
+        themes: 2.txt: the texts differ: ana's line 1 has "lot." where ben's copy ends
+        themes: 3: ana has no copy
+
+        """,
+    }
+  })
+}
+
 test "input that can't be used exits with 2" with scenarios {
   with_folders(() => {
     expect run_command("ana").exit_code == 2

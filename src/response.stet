@@ -19,7 +19,7 @@ spec fn is_same_word(a: Word, b: Word) -> Bool {
     and (a.gap == :nothing) == (b.gap == :nothing)
 }
 
-spec fn is_same_text(a: [Word], b: [Word]) -> Bool {
+pub spec fn is_same_text(a: [Word], b: [Word]) -> Bool {
   a.size == b.size and every i in 0..a.size { is_same_word(a[i], b[i]) }
 }
 
