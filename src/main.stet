@@ -74,10 +74,21 @@ fn read_consultation(options: Options) -> Consultation {
   Consultation(read_folder(first, options.first.path()), read_folder(second, options.second.path()))
 }
 
+spec fn is_asked_for(theme: Theme, names: [Text]) -> Bool {
+  any name in names { Theme.parse(name) is some(named) and named.includes(theme) }
+}
+
 // A name that nobody used is refused, since a report of nothing would look like a finding.
 fn choose_themes(used: [Theme], names: [Text]) -> List<Theme> {
+  claim succeeds == every name in names { Theme.parse(name) is some(named) and used.has(named) }
+  claim if succeeds {
+    result == used.filter(each => names.is_empty() or is_asked_for(each, names))
+  }
+
   var chosen = List<Theme>()
-  for name in names {
+  for done, name in names {
+    invariant chosen.size == done and every at in 0..done { Theme.parse(names[at]) == chosen[at] }
+
     if Theme.parse(name) is some(named) and used.has(named) {
       chosen.push(named)
     } else {

@@ -51,6 +51,56 @@ test "--theme keeps a theme and its subthemes, and doesn't make other themes unm
   })
 }
 
+test "--theme narrows the agreement, the quotations and the disagreements" with scenarios {
+  with_folders(() => {
+    sections = "--show agreement --show quotes --show disagreements"
+    expect run_command("ana ben --theme shade --theme parking/cost {sections}").stdout == """
+      # Agreement, over 10 words
+
+      theme         both  ana only  ben only  left out  agreement  kappa
+      parking/cost     0         4         0         0         0%   0.00
+      shade            2         3         0         0        40%   0.40
+
+      # Quotations
+
+      ## parking/cost: 1 respondent
+
+      1.txt, line 1 (ana only)
+      > Permits cost too much.
+
+      ## shade: 1 respondent
+
+      2.txt, line 1 (both readers, with different extents)
+      > Plant oaks by the lot.
+
+      # Disagreements
+
+      1.txt, line 1 (ana only: parking/cost)
+      > Permits cost too much.
+
+      2.txt, line 1 (ana only: shade)
+      > by the lot.
+
+      """
+  })
+}
+
+test "a theme comes once, however often --theme asks for it" with scenarios {
+  with_folders(() => {
+    again = each("parking", "PARKING", "parking/cost")
+    expect run_command("ana ben --theme {again} --theme shade --theme parking")
+      == run_command("ana ben")
+  })
+}
+
+test "one --theme that nobody marked stops the run, even beside good ones" with scenarios {
+  with_folders(() => {
+    name = each("cost", "parking/meters", "parking/", "/")
+    expect run_command("ana ben --theme shade --theme {name} --theme parking")
+      == refused(2, "nobody marked the theme \"{name}\"")
+  })
+}
+
 test "a terminal isn't sent a respondent's escape codes, but a file keeps them" with scenarios {
   with_folders(() => {
     for reader in ["ana", "ben"] { write_file("{reader}/3.txt", "\{shade>a\u{1b}[2J<shade}") }
