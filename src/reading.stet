@@ -1,4 +1,5 @@
 // One reader's copy of one response: its words, and the marks that the reader's tags make.
+import ./pairing { are_pair, is_never_closed }
 import ./spans { Span }
 import ./theme { Theme }
 import ./words { PlacedTag, Word }
@@ -57,26 +58,107 @@ fn Reading.add_unclosed(edit self, opening: PlacedTag) {
   @marks.push(Mark { theme: opening.theme, span, is_closed: false })
 }
 
-// A closing tag belongs to the latest open mark of its own theme. So marks may cross, and one that
-// was left unclosed doesn't take the closing tag of a later one.
-pub fn Reading.parse(text: Str) -> Reading {
-  parsed = words.parse(text)
-  var reading = Reading { words: parsed.words }, open = Map<Theme, List<PlacedTag>>()
-  for tag in parsed.tags {
-    edit waiting = open.get_or_insert(tag.theme, [])
-    match tag.side {
-      :open => waiting.push(tag)
-      :close => match waiting.pop() {
-        some(opening) => reading.add_closed(opening, tag.position)
-        none => reading.add_slip(:unopened, tag)
+spec fn is_between(mark: Mark, opening: PlacedTag, closing: PlacedTag) -> Bool {
+  mark.is_closed
+    and mark.theme == opening.theme
+    and mark.span.start == opening.position
+    and mark.span.end == closing.position
+}
+
+// Where such a mark ends is a claim of Reading.
+spec fn runs_on_from(mark: Mark, opening: PlacedTag) -> Bool {
+  not mark.is_closed
+    and not opening.ends_paragraph
+    and mark.theme == opening.theme
+    and mark.span.start == opening.position
+}
+
+spec fn comes_from(mark: Mark, tags: [PlacedTag]) -> Bool {
+  any opening in 0..tags.size {
+    (is_never_closed(tags, opening) and runs_on_from(mark, tags[opening]))
+      or any closing in 0..tags.size {
+        are_pair(tags, opening, closing) and is_between(mark, tags[opening], tags[closing])
       }
+  }
+}
+
+spec fn Reading.warns_of(self, kind: SlipKind, tag: PlacedTag) -> Bool {
+  any slip in @slips {
+    slip.kind == kind and slip.theme == tag.theme and slip.line == tag.line
+  }
+}
+
+// A pair of tags has made a mark if there are words between them, and otherwise a warning.
+spec fn Reading.has_pair(self, opening: PlacedTag, closing: PlacedTag) -> Bool {
+  if opening.position < closing.position {
+    any mark in @marks { is_between(mark, opening, closing) }
+  } else {
+    @warns_of(:empty, opening)
+  }
+}
+
+// If the tag at `closing` closes a mark, that has been kept. If it closes none, there's a warning.
+spec fn Reading.has_closing(self, tags: [PlacedTag], closing: Int) -> Bool {
+  tag = tags.get(closing) else return true
+  (every opening in 0..closing {
+    if are_pair(tags, opening, closing) { @has_pair(tags[opening], tag) }
+  })
+    and (tag.side == :open
+      or @warns_of(:unopened, tag)
+      or any opening in 0..closing { are_pair(tags, opening, closing) })
+}
+
+// A tag that's never closed has made a warning, and a mark if its paragraph has words left.
+spec fn Reading.has_unclosed(self, tags: [PlacedTag], opening: Int) -> Bool {
+  tag = tags.get(opening) else return true
+  if is_never_closed(tags, opening) {
+    @warns_of(:unclosed, tag)
+      and (tag.ends_paragraph or any mark in @marks { runs_on_from(mark, tag) })
+  } else {
+    true
+  }
+}
+
+// Every mark comes from the reader's tags, and every tag makes a mark or gets a warning.
+spec fn Reading.follows(self, tags: [PlacedTag]) -> Bool {
+  (every mark in @marks { comes_from(mark, tags) })
+    and every at in 0..tags.size { @has_closing(tags, at) and @has_unclosed(tags, at) }
+}
+
+fn Reading.of(take all_words: List<Word>, tags: [PlacedTag]) -> Reading {
+  claim result.words == all_words and result.follows(tags)
+
+  partners = pairing.partners(tags)
+  var reading = Reading { words: all_words }
+  for at, tag in tags {
+    invariant reading.words == old all_words
+    invariant every mark in reading.marks { comes_from(mark, tags) }
+    invariant every done in 0..at { reading.has_closing(tags, done) }
+
+    if tag.side == :open { continue }
+
+    match partners[at] {
+      some(opening) => reading.add_closed(tags[opening], tag.position)
+      none => reading.add_slip(:unopened, tag)
     }
   }
 
-  for _, unclosed in open {
-    for opening in unclosed { reading.add_unclosed(opening) }
+  for at, tag in tags {
+    invariant reading.words == old all_words
+    invariant every mark in reading.marks { comes_from(mark, tags) }
+    invariant every done in 0..tags.size { reading.has_closing(tags, done) }
+    invariant every done in 0..at { reading.has_unclosed(tags, done) }
+
+    if tag.side == :open and partners[at] is none { reading.add_unclosed(tag) }
   }
 
   reading.slips.sort_by(slip => slip.line)
   reading
+}
+
+pub fn Reading.parse(text: Str) -> Reading {
+  claim result.words == words.parse(text).words and result.follows(words.parse(text).tags)
+
+  parsed = words.parse(text)
+  Reading.of(parsed.words, parsed.tags)
 }
