@@ -30,7 +30,8 @@ SPEC.md leaves these open. Each has the answer that the program follows today.
 ## Other rules
 - Words end at spaces, and after a long dash or an ellipsis. Each Chinese or Japanese character is a
   word, and so is a symbol that stands alone, such as a bullet.
-- A mark takes a whole word, with its punctuation, if it holds any of the word's letters or digits.
+- A mark takes a whole word, with its punctuation, just if it holds any of the word's letters or
+  digits. In a word that has none, any character will do.
 - A closing tag closes the latest open mark of exactly its theme. One that closes nothing, and a
   mark that holds no words, are ignored with a warning.
 - A tag's name can't begin or end with a space, or hold any of `{}<>`. A mistyped tag is text, so it

@@ -39,11 +39,18 @@ fn Reading.add_slip(edit self, kind: SlipKind, tag: PlacedTag) {
   @slips.push(Slip { kind, theme: tag.theme, line: tag.line })
 }
 
-fn Reading.add_closed(edit self, opening: PlacedTag, end: Size) {
-  require end <= @words.size
+// Tags inside one word move outward, so their positions differ even if there's nothing between
+// them.
+fn holds_words(opening: PlacedTag, closing: PlacedTag) -> Bool {
+  opening.position < closing.position
+    and (opening.line, opening.offset) != (closing.line, closing.offset)
+}
 
-  if opening.position < end {
-    span = Span { start: opening.position, end }
+fn Reading.add_closed(edit self, opening: PlacedTag, closing: PlacedTag) {
+  require closing.position <= @words.size
+
+  if holds_words(opening, closing) {
+    span = Span { start: opening.position, end: closing.position }
     @marks.push(Mark { theme: opening.theme, span, is_closed: true })
   } else {
     @add_slip(:empty, opening)
@@ -58,8 +65,14 @@ fn Reading.add_unclosed(edit self, opening: PlacedTag) {
   @marks.push(Mark { theme: opening.theme, span, is_closed: false })
 }
 
+spec fn spans_words(opening: PlacedTag, closing: PlacedTag) -> Bool {
+  opening.position < closing.position
+    and not (opening.line == closing.line and opening.offset == closing.offset)
+}
+
 spec fn is_between(mark: Mark, opening: PlacedTag, closing: PlacedTag) -> Bool {
   mark.is_closed
+    and spans_words(opening, closing)
     and mark.theme == opening.theme
     and mark.span.start == opening.position
     and mark.span.end == closing.position
@@ -90,7 +103,7 @@ spec fn Reading.warns_of(self, kind: SlipKind, tag: PlacedTag) -> Bool {
 
 // A pair of tags has made a mark if there are words between them, and otherwise a warning.
 spec fn Reading.has_pair(self, opening: PlacedTag, closing: PlacedTag) -> Bool {
-  if opening.position < closing.position {
+  if spans_words(opening, closing) {
     any mark in @marks { is_between(mark, opening, closing) }
   } else {
     @warns_of(:empty, opening)
@@ -138,7 +151,7 @@ fn Reading.of(take all_words: List<Word>, tags: [PlacedTag]) -> Reading {
     if tag.side == :open { continue }
 
     match partners[at] {
-      some(opening) => reading.add_closed(tags[opening], tag.position)
+      some(opening) => reading.add_closed(tags[opening], tag)
       none => reading.add_slip(:unopened, tag)
     }
   }

@@ -45,3 +45,10 @@ test "a mark that holds no word is a slip" {
   expect marks_of(text).is_empty()
   expect slips_of(text) == ["1 empty x"]
 }
+
+test "a mark inside a word is a slip too, unless it holds a letter" {
+  text = each(`un{x><x}safe`, `well{x>-<x}known`, `?{x><x}!`)
+  expect marks_of(text).is_empty()
+  expect slips_of(text) == ["1 empty x"]
+  expect marks_of(`well{x>-k<x}nown {x>?<x}!`) == ["x: well-known", "x: ?!"]
+}

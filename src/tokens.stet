@@ -56,3 +56,14 @@ pub fn split(line: Str) -> List<Token> {
 
   tokens
 }
+
+// Moves an offset that's inside a word on to that word's next letter or digit, if it has one.
+pub fn skip_inner_punctuation(line: Str, line_tokens: [Token], offset: Size) -> Size {
+  next = line_tokens.partition_point(token => token.letters_end <= offset)
+  word = line_tokens.get(next) else return offset
+  if offset <= word.letters_start { return offset }
+
+  rest_of_word = line[offset..word.letters_end]
+  (skipped, rest) = unicode.split_prefix_where(rest_of_word, c => not is_letter_or_digit(c))
+  if rest.is_empty() { offset } else { offset + skipped.size }
+}

@@ -15,8 +15,16 @@ pub table Gap | text: Str {
 pub data Word { text: Text, gap: Gap, line: Int }
 
 // `position` is the number of words before the tag. `ends_paragraph` is true if none of its
-// paragraph's words come after it.
-pub data PlacedTag { side: Side, theme: Theme, line: Int, position: Size, ends_paragraph: Bool }
+// paragraph's words come after it. `offset` is its place in the stripped line, which two tags in
+// one word share if there's no letter between them.
+pub data PlacedTag {
+  side: Side,
+  theme: Theme,
+  line: Int,
+  offset: Size,
+  position: Size,
+  ends_paragraph: Bool,
+}
 
 pub data TaggedWords { words: List<Word> = [], tags: List<PlacedTag> = [] }
 
@@ -38,6 +46,7 @@ fn TaggedWords.add_line(edit self, text: Str, line: Int, paragraph_start: Size) 
       side: tag.side,
       theme: tag.theme,
       line,
+      offset: tokens.skip_inner_punctuation(stripped.text, line_tokens, tag.offset),
       position,
       ends_paragraph: false,
     })

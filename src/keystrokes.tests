@@ -1,0 +1,174 @@
+// Compares a reading with a slow, plain model, on files that are generated a character at a time,
+// with tags anywhere. The model follows NOTES.md, and shares no code with the program.
+import ./reading { Reading }
+
+type Kind = letter | ideograph | punctuation | dash | space | newline
+
+table Glyph    | text: Str  | kind: Kind {
+  small        | "a"        | :letter
+  capital      | "É"        | :letter
+  digit        | "7"        | :letter
+  arabic       | "ش"        | :letter
+  han          | "停"       | :ideograph
+  kana         | "の"       | :ideograph
+  apostrophe   | "’"        | :punctuation
+  hyphen       | "-"        | :punctuation
+  open_brace   | `{`        | :punctuation
+  close_brace  | `}`        | :punctuation
+  backslash    | `\`        | :punctuation
+  emoji        | "🌳"       | :punctuation
+  long_dash    | "—"        | :dash
+  ellipsis     | "…"        | :dash
+  space        | " "        | :space
+  tab          | "\t"       | :space
+  no_break     | "\u{a0}"   | :space
+  wide_space   | "\u{3000}" | :space
+  line_feed    | "\n"       | :newline
+  windows_line | "\r\n"     | :newline
+}
+
+type Topic = p | q
+type Key = glyph(Glyph) | open(Topic) | close(Topic)
+type Keys = List<Key> where it.size <= 24
+
+fn typed(keys: [Key]) -> Text {
+  keys
+    .map(key => match key {
+      :glyph(glyph) => "{glyph.text}"
+      :open(topic) => "\{{topic.name}>"
+      :close(topic) => "<{topic.name}}"
+    })
+    .join("")
+}
+
+fn Key.kind(self) -> Kind? {
+  if self is :glyph(glyph) { glyph.kind } else { none }
+}
+
+fn Key.is_letter(self) -> Bool { @kind() is some(:letter | :ideograph) }
+fn Key.is_spacing(self) -> Bool { @kind() is some(:space | :newline) }
+
+fn line_of(keys: [Key], at: Int) -> Int { 1 + keys[..at].count(key => key.kind() == :newline) }
+
+// Returns the line break that ends the first blank line after `from`, or else the end of the file.
+fn paragraph_end(keys: [Key], from: Int) -> Int {
+  for at in from..keys.size {
+    before = keys[from..at].last_where(key => key.kind() != :space)
+    if keys[at].kind() == :newline and before?.kind() == :newline { return at }
+  }
+
+  keys.size
+}
+
+// Whether the key at `at` starts a new word, after the one whose keys are at `word`.
+fn starts_word(keys: [Key], word: [Int], at: Int) -> Bool {
+  if keys[word[0]..at].any(key => key.is_spacing()) { return true }
+
+  letter = word.last_where(each => keys[each].is_letter()) else return false
+  keys[at].is_letter() and keys[letter..at + 1].any(key => key.kind() is some(:ideograph | :dash))
+}
+
+// Returns each word as the indexes of its keys.
+fn words_of(keys: [Key]) -> List<List<Int>> {
+  var words = List<List<Int>>()
+  for at, key in keys {
+    if key.kind() is none or key.is_spacing() { continue }
+    if words.is_empty() or starts_word(keys, words[words.size - 1], at) { words.push([]) }
+    words[words.size - 1].push(at)
+  }
+
+  words
+}
+
+fn gap_between(keys: [Key], from: Int, to: Int) -> Str {
+  if paragraph_end(keys, from) < to { return "paragraph" }
+  if line_of(keys, from) < line_of(keys, to) { return "line" }
+  if keys[from..to].any(key => key.is_spacing()) { "space" } else { "nothing" }
+}
+
+fn expected_words(keys: [Key]) -> List<Text> {
+  words = words_of(keys)
+  List.filled_by(words.size, at => {
+    gap = if at == 0 { "paragraph" } else { gap_between(keys, words[at - 1][0], words[at][0]) }
+    "{line_of(keys, words[at][0])} {gap} {typed(words[at].map(each => keys[each]))}"
+  })
+}
+
+// Returns the key at which a topic's tags balance again.
+fn closed_at(keys: [Key], topic: Topic, start: Int) -> Int? {
+  for end in start..keys.size {
+    part = keys[start..end + 1]
+    if part.count(key => key == :open(topic)) == part.count(key => key == :close(topic)) {
+      return end
+    }
+  }
+
+  none
+}
+
+// The words that have a letter between two keys. In a word with no letters, any character counts.
+fn words_between(keys: [Key], start: Int, end: Int) -> List<Int> {
+  var held = List<Int>()
+  for position, word in words_of(keys) {
+    is_symbol = not word.any(at => keys[at].is_letter())
+    if word.any(at => start < at < end and (is_symbol or keys[at].is_letter())) {
+      held.push(position)
+    }
+  }
+
+  held
+}
+
+fn expected_marks_and_slips(keys: [Key]) -> List<Text> {
+  var found = List<Text>(), used = List<Int>()
+  for at, key in keys {
+    line = line_of(keys, at)
+    if key is :close(topic) and not used.has(at) { found.push("{topic.name} unopened at {line}") }
+
+    :open(topic) = key else continue
+    end = closed_at(keys, topic, at)
+    held = words_between(keys, at, end else paragraph_end(keys, at))
+    if held.last() is some(last) {
+      found.push("{topic.name} {held[0]}..{last + 1}, closed: {end is not none}")
+    }
+
+    match end {
+      none => found.push("{topic.name} unclosed at {line}")
+      some(closing) => {
+        used.push(closing)
+        if held.is_empty() { found.push("{topic.name} empty at {line}") }
+      }
+    }
+  }
+
+  found.sorted()
+}
+
+fn check_reading(keys: [Key]) {
+  reading = Reading.parse(typed(keys))
+  expect reading.words.map(word => "{word.line} {word.gap.name} {word.text}")
+    == expected_words(keys)
+
+  marks = reading.marks.map(mark => {
+    "{mark.theme} {mark.span.start}..{mark.span.end}, closed: {mark.is_closed}"
+  })
+
+  slips = reading.slips.map(slip => "{slip.theme} {slip.kind.name} at {slip.line}")
+  expect (marks + slips).sorted() == expected_marks_and_slips(keys)
+}
+
+test "a file's words, marks and warnings match the model" (keys: Keys) { check_reading(keys) }
+
+// Generated files seldom have a blank line or both of a mark's tags in one word, so this tries all.
+test "a mark's ends may stand anywhere in any short text" {
+  glyphs: List<Glyph> = [:small, :han, :hyphen, :long_dash, :space, :line_feed]
+  text = List.filled_by(4, _ => Key.glyph(each(glyphs)))
+  for start in 0..=text.size {
+    check_reading(text[..start] + [Key.open(:p)] + text[start..])
+    for end in start..=text.size {
+      check_reading(
+        text[..start] + [Key.open(:p)] + text[start..end] + [Key.close(:p)] + text[end..]
+      )
+    }
+  }
+}
