@@ -10,40 +10,73 @@ table Topic | label: Str {
   parking   | "parking"
 }
 
-table Spelling | text: Str {
-  plain        | "oak"
-  punctuated   | "(Café),"
-  bracketed    | `{sic}`
-  symbol       | ">"
+// A reader may put tags around the whole word, or around just its core.
+table Spelling | lead: Str | core: Str     | trail: Str {
+  plain        | ""        | "oak"         | ""
+  compound     | "un"      | "Safe"        | "-ish"
+  punctuated   | "("       | "Café"        | "),"
+  decomposed   | "“"       | "Cafe\u{301}" | "”"
+  number       | "$1,"     | "500"         | ".00"
+  bracketed    | `{`       | "sic"         | `}`
+  tag_like     | ""        | `{cost>`      | "benefit"
+  dashed       | "—"       | "cars"        | "…"
+  chinese      | "「"      | "停"          | "」"
+  symbol       | ""        | ">"           | ""
+  heading      | ""        | "#"           | "#"
 }
 
-table Spacing | text: Str {
-  space       | " "
-  line        | "\n"
-  paragraph   | "\n\n"
+fn Spelling.text(self) -> Text { "{@lead}{@core}{@trail}" }
+
+// What a reader's editor puts between two words, and between two paragraphs.
+table Spacing | in_paragraph: Str | between_paragraphs: Str {
+  plain       | " "               | "\n\n"
+  padded      | " \t\u{a0}"       | " \n\u{a0}\t\n\n  "
+  wrapped     | "\n"              | "\n\n\n"
+  windows     | " \r\n  "         | "\r\n\r\n"
 }
 
-// The tags that one reader put before and after a word.
-data Tags { opens: Topic?, closes: Topic? }
-data Slot { spacing: Spacing, spelling: Spelling, ana: Tags, ben: Tags }
+type Place = around_word | around_core | spaced_out
+
+// How one reader typed a word: the space before it, and the tags before and after it.
+data Typing { spacing: Spacing, opens: Topic?, closes: Topic?, place: Place }
+data Slot { starts_paragraph: Bool, spelling: Spelling, ana: Typing, ben: Typing }
 type Slots = List<Slot> where it.size <= 12
 type Responses = List<Slots> where it.size <= 3
 type Reader = ana | ben
 
-fn Slot.tags(self, reader: Reader) -> Tags {
+fn Slot.typing(self, reader: Reader) -> Typing {
   if reader == :ana { @ana } else { @ben }
+}
+
+fn Slot.space_before(self, reader: Reader) -> Str {
+  spacing = @typing(reader).spacing
+  if @starts_paragraph { spacing.between_paragraphs } else { spacing.in_paragraph }
+}
+
+fn Slot.line_breaks(self, reader: Reader) -> Int { @space_before(reader).count("\n") }
+
+// A quotation keeps paragraph breaks, and the line breaks that both copies have.
+fn Slot.quoted_space(self) -> Str {
+  if @starts_paragraph { return "\n\n" }
+  if Reader.all.all(reader => @line_breaks(reader) > 0) { "\n" } else { " " }
 }
 
 fn typed_by(reader: Reader, slots: [Slot]) -> Text {
   var text = ""
-  for at, slot in slots {
-    if at > 0 { text.add(slot.spacing.text) }
-    if slot.tags(reader).opens is some(topic) { text.add("\{{topic.label}>") }
-    text.add(slot.spelling.text)
-    if slot.tags(reader).closes is some(topic) { text.add("<{topic.label}}") }
+  for slot in slots {
+    (typing, spelling) = (slot.typing(reader), slot.spelling)
+    open = typing.opens.map(topic => "\{{topic.label}>") else ""
+    close = typing.closes.map(topic => "<{topic.label}}") else ""
+    core = if spelling == :tag_like { `{\cost>` } else { spelling.core }
+    text.add(slot.space_before(reader))
+    text.add(match typing.place {
+      :around_word => "{open}{spelling.lead}{core}{spelling.trail}{close}"
+      :around_core => "{spelling.lead}{open}{core}{close}{spelling.trail}"
+      :spaced_out => "{open} {spelling.lead}{core}{spelling.trail} {close}"
+    })
   }
 
-  text
+  text.trim_prefix(" ")  // This lets a file begin with a word or a tag.
 }
 
 fn is_under(topic: Topic, theme: Topic) -> Bool {
@@ -54,8 +87,8 @@ fn is_under(topic: Topic, theme: Topic) -> Bool {
 fn closed_at(slots: [Slot], reader: Reader, topic: Topic, start: Int) -> Int? {
   var depth = 0
   for at in start..slots.size {
-    if slots[at].tags(reader).opens == topic { depth += 1 }
-    if slots[at].tags(reader).closes == topic { depth -= 1 }
+    if slots[at].typing(reader).opens == topic { depth += 1 }
+    if slots[at].typing(reader).closes == topic { depth -= 1 }
     if depth == 0 { return at }
   }
 
@@ -67,12 +100,12 @@ type State = bare | doubtful | sure
 fn state(slots: [Slot], reader: Reader, theme: Topic, at: Int) -> State {
   var found = State.bare
   for start in 0..=at {
-    topic = slots[start].tags(reader).opens else continue
+    topic = slots[start].typing(reader).opens else continue
     if not is_under(topic, theme) { continue }
 
     if closed_at(slots, reader, topic, start) is some(end) {
       if at <= end { return :sure }
-    } else if slots[start + 1..at + 1].all(slot => slot.spacing != :paragraph) {
+    } else if slots[start + 1..at + 1].all(slot => not slot.starts_paragraph) {
       found = :doubtful
     }
   }
@@ -91,14 +124,16 @@ fn is_whole_run(flags: [Bool], start: Int, end: Int) -> Bool {
 
 // Lists each stretch of words for which `note` has something to say.
 fn passages(number: Int, slots: [Slot], note: fn(Int, Int) -> Text?) -> Text {
-  var text = "", line = 1
+  var text = ""
   for start, first in slots {
-    if start > 0 { line += first.spacing.text.count("\n") }
+    ana = 1 + slots[..start + 1].sum(slot => slot.line_breaks(:ana))
+    ben = 1 + slots[..start + 1].sum(slot => slot.line_breaks(:ben))
+    line = if ana == ben { "{ana}" } else { "{ana} for ana and {ben} for ben" }
     for end in start + 1..=slots.size {
       said = note(start, end) else continue
-      rest = slots[start + 1..end].map(slot => slot.spacing.text + slot.spelling.text).join("")
+      rest = slots[start + 1..end].map(slot => slot.quoted_space() + slot.spelling.text()).join("")
       text.add("{number}.txt, line {line} ({said})\n")
-      text.add("> {first.spelling.text}{rest.replace("\n", "\n> ")}\n")
+      text.add("> {first.spelling.text()}{rest.replace("\n", "\n> ")}\n")
     }
   }
 
