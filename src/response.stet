@@ -3,6 +3,8 @@ import ./reading { Reading }
 import ./spans { Span }
 import ./words { Gap, Word }
 
+part proofs/response
+
 pub type Response {
   pub readonly name: Text,
   pub readonly first: Reading,
@@ -52,6 +54,11 @@ pub fn Response.word_count(self) -> Size { @first.words.size }
 
 // A line break that only one copy has was made by that reader, and not by the respondent.
 fn Response.gap_before(self, position: Int) -> Gap {
+  claim (result == :line)
+    == (@first.words[position].gap == :line and @second.words[position].gap == :line)
+  claim result == @first.words[position].gap
+    or (result == :space and @first.words[position].gap == :line)
+
   gap = @first.words[position].gap
   if gap == @second.words[position].gap { gap } else { :space }
 }
@@ -76,4 +83,26 @@ pub fn Response.quote(self, span: Span) -> Text {
   }
 
   quoted
+}
+
+spec fn on_one_line(text: [u8]) -> [u8] {
+  text.map(byte => if byte == '\n' { ' ' } else { byte })
+}
+
+// A quotation is an unbroken stretch of either reader's file, once its tags are out and its spacing
+// is tidied. Only a line break may have become a space.
+pub proof fn quotation_is_in_the_file(response: Response, file: Str, span: Span) {
+  require Reading.parse(file) == response.first or Reading.parse(file) == response.second
+  require span.end <= response.word_count()
+  claim on_one_line(words.tidied(file)).contains(on_one_line(response.quote(span).bytes))
+
+  copied = Reading.parse(file).words
+  spelled_out_is_a_stretch(response, copied, span.start, span.end)
+  prove words.tidied(file) == words.spelled(copied[..span.end]) + words.spelled(copied[span.end..])
+  before = on_one_line(words.spelled(copied[..span.start]) + copied[span.start].gap.text.bytes)
+  prove appears_at(
+    on_one_line(words.tidied(file)),
+    on_one_line(response.quote(span).bytes),
+    before.size,
+  )
 }

@@ -20,6 +20,15 @@ const delimiters = ascii_set(`{}<>`)
 data Candidate { side: Side, theme: Theme, size: Size, is_escaped: Bool }
 
 fn candidate_at_start(text: Str) -> Candidate? {
+  // Nothing but a name between a tag's two ends is ever taken for a tag.
+  claim if result is some(found) {
+    2 <= found.size <= text.size
+      and (text[0], text[found.size - 1])
+        == if found.side == :open { ('\{', '>') } else { ('<', '}') }
+      and (every at in 1..found.size - 1 { text[at] is not '\{' | '}' | '<' | '>' })
+      and found.is_escaped == (text[1] == '\\')
+  }
+
   side = try Side.all.first_where(side => text.get(0) == side.first)
   (inside, _) = text[1..].cut_in(delimiters)
   if text.get(1 + inside.size) != side.last { return none }
@@ -36,9 +45,28 @@ fn candidate_at_start(text: Str) -> Candidate? {
   }
 }
 
+spec fn candidate_at(line: Str, at: Int) -> Candidate? {
+  if line.get(at) is some('\{' | '<') { candidate_at_start(line[at..]) } else { none }
+}
+
+// Every byte of the line from `at` on, except for the tags and the backslash of each escape.
+spec fn text_from(line: Str, at: Int) -> [u8] {
+  decreases line.size - at
+
+  byte = line.get(at) else return []
+  found = candidate_at(line, at) else return [byte] + text_from(line, at + 1)
+  if found.is_escaped { [byte] + text_from(line, at + 2) } else { text_from(line, at + found.size) }
+}
+
 pub fn strip(line: Str) -> StrippedLine {
+  claim result.text.bytes == text_from(line, 0)
+
   var text = "", tags = List<Tag>(), rest = line
   while rest.bytes.find_in(delimiters) is some(at) {
+    invariant rest.size <= line.size and rest.bytes == line.bytes[line.size - rest.size..]
+    invariant text.bytes + text_from(line, line.size - rest.size) == text_from(line, 0)
+
+    proof plain_text_is_kept(line, line.size - rest.size, line.size - rest.size + at)
     text.add(rest[..at])
     rest = rest[at..]
     match candidate_at_start(rest) {
@@ -57,6 +85,16 @@ pub fn strip(line: Str) -> StrippedLine {
     }
   }
 
+  proof plain_text_is_kept(line, line.size - rest.size, line.size)
   text.add(rest)
   StrippedLine { text, tags }
+}
+
+proof fn plain_text_is_kept(line: Str, start: Int, end: Int) {
+  require 0 <= start <= end <= line.size
+  require every at in start..end { line[at] is not '\{' | '<' }
+  decreases end - start
+  claim text_from(line, start) == line.bytes[start..end] + text_from(line, end)
+
+  if start < end { plain_text_is_kept(line, start + 1, end) }
 }

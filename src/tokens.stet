@@ -12,8 +12,13 @@ fn is_word_by_itself(c: Char) -> Bool { unicode.script(c) is :han | :hiragana | 
 
 // Splits text that has no spaces, as in "cars—and".
 fn split_run(run: Str) -> List<Str> {
+  claim result.size > 0 and result.flat_map(word => word.bytes) == run.bytes
+  claim run.is_empty() or every word in result { not word.is_empty() }
+
   var words = List<Str>(), start = 0, has_letters = false, is_complete = false
   for (at, c) in unicode.char_indices(run) {
+    invariant 0 <= start <= run.size and words.flat_map(word => word.bytes) == run.bytes[..start]
+
     if is_letter_or_digit(c) {
       if has_letters and (is_complete or is_word_by_itself(c)) {
         words.push(run[start..at])
@@ -43,12 +48,39 @@ fn token_at(start: Int, word: Str, follows_space: Bool) -> Token {
   }
 }
 
+// The tokens as one text, with a space before each that follows one.
+pub spec fn spelled(line_tokens: [Token]) -> [u8] {
+  line_tokens.flat_map(
+    token => (if token.follows_space { " " } else { "" }).bytes + token.text.bytes
+  )
+}
+
+pub spec fn spaced(runs: [Str]) -> [u8] { runs.flat_map(run => " ".bytes + run.bytes) }
+
+spec fn begins_with_a_word(line_tokens: [Token]) -> Bool {
+  line_tokens.first() is some(token) and token.follows_space and not token.text.is_empty()
+}
+
 pub fn split(line: Str) -> List<Token> {
+  claim spelled(result) == spaced(unicode.words(line))
+  claim result.is_empty() or begins_with_a_word(result)
+
   var tokens = List<Token>(), at = 0
-  for run in unicode.words(line) {
+  runs = unicode.words(line)
+  for done, run in runs {
+    invariant spelled(tokens) == spaced(runs[..done])
+    invariant tokens.is_empty() or begins_with_a_word(tokens)
+
     (spaces, _) = unicode.split_prefix_where(line[at..], c => c.is_space())
     at += spaces.size
-    for index, word in split_run(run) {
+    words = split_run(run)
+    for index, word in words {
+      invariant spelled(tokens)
+        == spaced(runs[..done])
+          + (if index == 0 { "" } else { " " }).bytes
+          + words[..index].flat_map(each => each.bytes)
+      invariant (tokens.is_empty() and index == 0) or begins_with_a_word(tokens)
+
       tokens.push(token_at(at, word, follows_space: index == 0))
       at += word.size
     }

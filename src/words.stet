@@ -37,7 +37,45 @@ fn count_before(tag: tags.Tag, line: [Token]) -> Int {
   }
 }
 
+// The words as one text, each after its gap.
+pub spec fn spelled(all_words: [Word]) -> [u8] {
+  all_words.flat_map(word => word.gap.text.bytes + word.text.bytes)
+}
+
+// A line without its tags, with no space at its ends, and one space for each run of them inside it.
+spec fn tidied_line(line: Str) -> [u8] {
+  text = tokens.spaced(unicode.words(tags.strip(line).text))
+  if text.is_empty() { [] } else { text[1..] }
+}
+
+// Puts a blank line before a paragraph's first line and a line break before a later one.
+spec fn on_new_line(text: [u8], is_first: Bool) -> [u8] {
+  if text.is_empty() {
+    []
+  } else {
+    (if is_first { "\n\n" } else { "\n" }).bytes + text
+  }
+}
+
+spec fn tidied_paragraph(lines: [Str]) -> [u8] {
+  last = lines.last() else return []
+  before = tidied_paragraph(lines[..lines.size - 1])
+  before + on_new_line(tidied_line(last), before.is_empty())
+}
+
+// What the respondent wrote in a file: all of it but the tags, with only its spacing tidied.
+pub spec fn tidied(text: Str) -> [u8] {
+  paragraphs = text.lines().split_where(line => unicode.trim(line).is_empty())
+  paragraphs.flat_map(lines => tidied_paragraph(lines))
+}
+
 fn TaggedWords.add_line(edit self, text: Str, line: Int, paragraph_start: Size) {
+  proved require paragraph_start <= @words.size
+  claim @words.size >= (old @words).size
+  claim (@words.size == (old @words).size) == tidied_line(text).is_empty()
+  claim spelled(@words)
+    == spelled(old @words) + on_new_line(tidied_line(text), (old @words).size == paragraph_start)
+
   stripped = tags.strip(text)
   line_tokens = tokens.split(stripped.text)
   for tag in stripped.tags {
@@ -53,6 +91,14 @@ fn TaggedWords.add_line(edit self, text: Str, line: Int, paragraph_start: Size) 
   }
 
   for index, token in line_tokens {
+    spec done = tokens.spelled(line_tokens[..index])
+
+    invariant @words.size == (old @words).size + index
+    invariant index == 0 or done.size > 1
+    invariant spelled(@words)
+      == spelled(old @words)
+        + on_new_line(done[min(index, 1)..], (old @words).size == paragraph_start)
+
     gap: Gap = if @words.size == paragraph_start {
       :paragraph
     } else if index == 0 {
@@ -69,11 +115,21 @@ fn TaggedWords.add_line(edit self, text: Str, line: Int, paragraph_start: Size) 
 
 // Blank lines separate paragraphs. A line that holds only tags isn't blank.
 pub fn parse(text: Str) -> TaggedWords {
+  claim spelled(result.words) == tidied(text)
+
   var parsed = TaggedWords {}, line_number = 0
-  for paragraph in text.lines().split_where(line => unicode.trim(line).is_empty()) {
+  paragraphs = text.lines().split_where(line => unicode.trim(line).is_empty())
+  for done, paragraph in paragraphs {
+    invariant spelled(parsed.words) == paragraphs[..done].flat_map(lines => tidied_paragraph(lines))
+
+    spec before = spelled(parsed.words)
     first_word = parsed.words.size
     first_tag = parsed.tags.size
-    for line in paragraph {
+    for at, line in paragraph {
+      invariant spelled(parsed.words) == before + tidied_paragraph(paragraph[..at])
+      invariant first_word <= parsed.words.size
+      invariant (parsed.words.size == first_word) == tidied_paragraph(paragraph[..at]).is_empty()
+
       line_number += 1
       parsed.add_line(line, line_number, first_word)
     }
