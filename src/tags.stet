@@ -58,13 +58,29 @@ spec fn text_from(line: Str, at: Int) -> [u8] {
   if found.is_escaped { [byte] + text_from(line, at + 2) } else { text_from(line, at + found.size) }
 }
 
+// The side and the theme of each tag from `at` on.
+spec fn tags_from(line: Str, at: Int) -> [(Side, Theme)] {
+  decreases line.size - at
+
+  if not 0 <= at < line.size { return [] }
+
+  found = candidate_at(line, at) else return tags_from(line, at + 1)
+  if found.is_escaped { return tags_from(line, at + 2) }
+
+  [(found.side, found.theme)] + tags_from(line, at + found.size)
+}
+
+pub spec fn listed(tags: [Tag]) -> [(Side, Theme)] { tags.map(tag => (tag.side, tag.theme)) }
+
 pub fn strip(line: Str) -> StrippedLine {
   claim result.text.bytes == text_from(line, 0)
+  claim listed(result.tags) == tags_from(line, 0)
 
   var text = "", tags = List<Tag>(), rest = line
   while rest.bytes.find_in(delimiters) is some(at) {
     invariant rest.size <= line.size and rest.bytes == line.bytes[line.size - rest.size..]
     invariant text.bytes + text_from(line, line.size - rest.size) == text_from(line, 0)
+    invariant listed(tags) + tags_from(line, line.size - rest.size) == tags_from(line, 0)
 
     proof plain_text_is_kept(line, line.size - rest.size, line.size - rest.size + at)
     text.add(rest[..at])
@@ -95,6 +111,7 @@ proof fn plain_text_is_kept(line: Str, start: Int, end: Int) {
   require every at in start..end { line[at] is not '\{' | '<' }
   decreases end - start
   claim text_from(line, start) == line.bytes[start..end] + text_from(line, end)
+  claim tags_from(line, start) == tags_from(line, end)
 
   if start < end { plain_text_is_kept(line, start + 1, end) }
 }

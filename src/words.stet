@@ -63,14 +63,24 @@ spec fn tidied_paragraph(lines: [Str]) -> [u8] {
   before + on_new_line(tidied_line(last), before.is_empty())
 }
 
+spec fn paragraphs_of(text: Str) -> [[Str]] {
+  text.lines().split_where(line => unicode.trim(line).is_empty())
+}
+
 // What the respondent wrote in a file: all of it but the tags, with only its spacing tidied.
 pub spec fn tidied(text: Str) -> [u8] {
-  paragraphs = text.lines().split_where(line => unicode.trim(line).is_empty())
-  paragraphs.flat_map(lines => tidied_paragraph(lines))
+  paragraphs_of(text).flat_map(lines => tidied_paragraph(lines))
+}
+
+spec fn listed(placed: [PlacedTag]) -> [(Side, Theme)] { placed.map(tag => (tag.side, tag.theme)) }
+
+spec fn tags_in(lines: [Str]) -> [(Side, Theme)] {
+  lines.flat_map(line => tags.listed(tags.strip(line).tags))
 }
 
 fn TaggedWords.add_line(edit self, text: Str, line: Int, paragraph_start: Size) {
   proved require paragraph_start <= @words.size
+  claim listed(@tags) == listed(old @tags) + tags.listed(tags.strip(text).tags)
   claim @words.size >= (old @words).size
   claim (@words.size == (old @words).size) == tidied_line(text).is_empty()
   claim spelled(@words)
@@ -78,7 +88,9 @@ fn TaggedWords.add_line(edit self, text: Str, line: Int, paragraph_start: Size) 
 
   stripped = tags.strip(text)
   line_tokens = tokens.split(stripped.text)
-  for tag in stripped.tags {
+  for at, tag in stripped.tags {
+    invariant listed(@tags) == listed(old @tags) + tags.listed(stripped.tags[..at])
+
     position = @words.size + count_before(tag, line_tokens)
     @tags.push(PlacedTag {
       side: tag.side,
@@ -117,16 +129,22 @@ fn TaggedWords.add_line(edit self, text: Str, line: Int, paragraph_start: Size) 
 pub fn parse(text: Str) -> TaggedWords {
   claim spelled(result.words) == tidied(text)
 
+  // No tag is lost, added or moved past another.
+  claim listed(result.tags) == paragraphs_of(text).flat_map(lines => tags_in(lines))
+
   var parsed = TaggedWords {}, line_number = 0
   paragraphs = text.lines().split_where(line => unicode.trim(line).is_empty())
   for done, paragraph in paragraphs {
     invariant spelled(parsed.words) == paragraphs[..done].flat_map(lines => tidied_paragraph(lines))
+    invariant listed(parsed.tags) == paragraphs[..done].flat_map(lines => tags_in(lines))
 
     spec before = spelled(parsed.words)
+    spec tags_before = listed(parsed.tags)
     first_word = parsed.words.size
     first_tag = parsed.tags.size
     for at, line in paragraph {
       invariant spelled(parsed.words) == before + tidied_paragraph(paragraph[..at])
+      invariant listed(parsed.tags) == tags_before + tags_in(paragraph[..at])
       invariant first_word <= parsed.words.size
       invariant (parsed.words.size == first_word) == tidied_paragraph(paragraph[..at]).is_empty()
 
