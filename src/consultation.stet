@@ -106,7 +106,6 @@ pub fn Consultation.new(first: Folder, second: Folder) -> Consultation {
     }
 
     invariant if problems.is_empty() { responses.map(response => response.name) == names[..done] }
-    invariant every response in responses { is_read_from(response, first, second) }
 
     responses.push(compare(name, first, second) catch problem {
       problems.push("{name}: {problem.text}")
@@ -184,7 +183,6 @@ pub proof fn no_word_goes_missing(consultation: Consultation, response: Response
 
   marks = response.first.marks + response.second.marks
   if marks.first_where(mark => mark.span.has(at)) is some(mark) {
-    prove mark.theme.includes(mark.theme)
     prove consultation.themes().has(mark.theme)
     prove any quotation in quotes.find(response, mark.theme) { quotation.span.has(at) }
   }

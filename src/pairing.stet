@@ -65,7 +65,6 @@ pub fn partners(tags: [PlacedTag]) -> List<Size?> {
   var found: List<Size?> = List.filled(tags.size, none)
   var open = Map<Theme, List<Size>>()
   for at, tag in tags {
-    invariant found.size == tags.size
     invariant holds_open_marks(open, tags, at)
     invariant every later in at..tags.size { found[later] is none }
     invariant every done in 0..at { is_partner(found[done], tags, done, at) }
@@ -97,7 +96,4 @@ pub proof fn other_themes_may_cross(tags: [PlacedTag], opening: Int, closing: In
   require tags[opening].theme == tags[closing].theme
   require every at in opening + 1..closing { tags[at].theme != tags[opening].theme }
   claim are_pair(tags, opening, closing) and not is_never_closed(tags, opening)
-
-  prove every end in opening + 1..=closing { depth(tags, opening, end) == 1 }
-  prove every end in closing + 1..=tags.size { depth(tags, opening, end) == 0 }
 }

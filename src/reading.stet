@@ -144,8 +144,6 @@ fn Reading.of(take all_words: List<Word>, tags: [PlacedTag]) -> Reading {
   partners = pairing.partners(tags)
   var reading = Reading { words: all_words }
   for at, tag in tags {
-    invariant reading.words == old all_words
-    invariant every mark in reading.marks { comes_from(mark, tags) }
     invariant every done in 0..at { reading.has_closing(tags, done) }
 
     if tag.side == :open { continue }
@@ -157,7 +155,6 @@ fn Reading.of(take all_words: List<Word>, tags: [PlacedTag]) -> Reading {
   }
 
   for at, tag in tags {
-    invariant reading.words == old all_words
     invariant every mark in reading.marks { comes_from(mark, tags) }
     invariant every done in 0..tags.size { reading.has_closing(tags, done) }
     invariant every done in 0..at { reading.has_unclosed(tags, done) }

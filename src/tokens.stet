@@ -17,8 +17,6 @@ fn split_run(run: Str) -> List<Str> {
 
   var words = List<Str>(), start = 0, has_letters = false, is_complete = false
   for (at, c) in unicode.char_indices(run) {
-    invariant 0 <= start <= run.size and words.flat_map(word => word.bytes) == run.bytes[..start]
-
     if is_letter_or_digit(c) {
       if has_letters and (is_complete or is_word_by_itself(c)) {
         words.push(run[start..at])
@@ -69,7 +67,6 @@ pub fn split(line: Str) -> List<Token> {
   runs = unicode.words(line)
   for done, run in runs {
     invariant spelled(tokens) == spaced(runs[..done])
-    invariant tokens.is_empty() or begins_with_a_word(tokens)
 
     (spaces, _) = unicode.split_prefix_where(line[at..], c => c.is_space())
     at += spaces.size

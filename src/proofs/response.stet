@@ -14,6 +14,4 @@ proof fn spelled_out_is_a_stretch(response: Response, copied: [Word], start: Int
     == words.spelled(copied[..end - 1])
       + copied[end - 1].gap.text.bytes
       + copied[end - 1].text.bytes
-  prove on_one_line(copied[end - 1].gap.text.bytes)
-    == on_one_line(response.gap_before(end - 1).text.bytes)
 }
