@@ -39,6 +39,12 @@ fn reader_names(first_path: Str, second_path: Str) -> (Str, Str) {
   if first_name == second_name { (first, second) } else { (first_name, second_name) }
 }
 
+fn file_in(folder: Path, name: Str) -> Path { "{folder}/{name}" }
+
+spec fn was_read(folder: Path, name: Str, text: Str) -> Bool {
+  any io.read_text(from, _) returned contents { from == file_in(folder, name) and contents == text }
+}
+
 fn read_folder(reader: Str, path: Path) -> Folder {
   // Only hidden names are skipped, and a file that can't be read stops the run.
   claim if succeeds {
@@ -50,6 +56,9 @@ fn read_folder(reader: Str, path: Path) -> Folder {
   }
 
   claim if succeeds { io.read_text never failed }
+  claim if succeeds {
+    every name, text in result.files { was_read(path, name, text) }
+  }
 
   var files = Map<Text, Text>()
   names = io.list_names(path)
@@ -58,7 +67,7 @@ fn read_folder(reader: Str, path: Path) -> Folder {
       files.has(each) == (names[..done].has(each) and not each.starts_with("."))
     }
 
-    if not name.starts_with(".") { files[name] = io.read_text("{path}/{name}") }
+    if not name.starts_with(".") { files[name] = io.read_text(file_in(path, name)) }
   }
 
   Folder { reader: printf.replace_control_chars(reader), files }

@@ -109,6 +109,27 @@ test "a terminal isn't sent a respondent's escape codes, but a file keeps them" 
   })
 }
 
+// Has one reader mark all of a text, and returns the quotation that's printed.
+fn printed_quotation(text: Str) -> Text {
+  write_file("ana/3.txt", "\{view>{text}<view}")
+  write_file("ben/3.txt", text)
+  run_command("ana ben --theme view --show quotes").stdout
+    .trim_prefix("# Quotations\n\n## view: 1 respondent\n\n3.txt, line 1 (ana only)\n")
+}
+
+test "a quotation's characters go from the file to the output unchanged" with scenarios {
+  text = "“It’s ‘TOO’ tall”—naïve, nai\u{308}ve… ﬁve ½ m² £5 &amp; \"a\" 'b' \\n %s "
+    + "co\u{ad}op a\u{200b}b a\u{feff}b \u{202b}שלום\u{202c} ＡＢ 停车。 👩\u{200d}🦽 \u{0}!"
+  with_folders(() => { expect printed_quotation(text) == "> {text}\n" })
+}
+
+test "a quotation keeps any generated characters" (drawn: List<Char>) with scenarios {
+  // Spacing is tidied, and the ends of a tag could make one. The models cover both.
+  kept = drawn.filter(c => not c.is_space() and c is not '>' | '}')
+  text = "a" + kept.map(c => "{c}").join("") + "z"
+  with_folders(() => { expect printed_quotation(text) == "> {text}\n" })
+}
+
 test "a slip is a warning, and the report goes on" with scenarios {
   with_folders(() => {
     write_file("ben/2.txt", `{shade>Plant oaks by the lot.`)

@@ -12,6 +12,17 @@ test "tags are stripped, and their places are kept" {
   }
 }
 
+test "a tag's name may be long, and in any script" {
+  name = each("Árboles/sombra", "停车", "7", "walking, cycling & buses/children's routes to school")
+  expect strip("\{{name}>a<{name}}") == StrippedLine {
+    text: "a",
+    tags: [
+      Tag { side: :open, theme: named(name), offset: 0 },
+      Tag { side: :close, theme: named(name), offset: 1 },
+    ],
+  }
+}
+
 test "a respondent's own brackets are text" {
   line = each(
     "",

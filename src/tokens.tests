@@ -12,6 +12,7 @@ test "a long dash or an ellipsis ends a word" {
 
 test "each Chinese or Japanese character is a word" {
   expect words_of("「停车」太难。20台のbus") == "「停|车」|太|难。|20|台|の|bus"
+  expect words_of("バスがない") == "バ|ス|が|な|い"
 }
 
 test "a word's letters are found inside its punctuation" {
