@@ -40,21 +40,49 @@ a response, and then each such response is listed in place of the report. It's 2
 or input that can't be read, and 3 if the report couldn't be written.
 
 ## What's proved and what's tested
-Given the words and marks that were read from the files, these are proved:
-- A response adds one to a theme's count if it has any mark of that theme or its subthemes, and
-  otherwise nothing. A subtheme's `either` count is never above its theme's.
-- Two copies are accepted exactly when they have the same words and paragraph breaks, and spaces in
-  the same places. A line break counts as a space.
-- An unclosed mark ends where its paragraph does. If only unclosed marks of a reader's give a word
-  a theme, the word is neither an agreement nor a disagreement on that theme.
-- The passages found for a theme hold exactly the words that either reader gave it, each once. A
-  quotation has its passage's words unchanged and in order.
-- A theme's disagreements hold exactly the other words that only one reader gave it, and the
-  unmarked passages exactly the words outside every mark.
-- Rounding never turns less than full agreement into 100%.
+These are proved for every input, apart from the parts that they call only tested.
 
-The rest is only tested: reading the files into words and marks, pairing the files, listing the
-themes, adding up the agreement figures, the spacing in quotations, and putting the report together.
-The tests compare whole reports with an independent model on generated responses, and run a million
-words through the built program. Indexes and arithmetic that aren't proved safe are checked at run
-time. The program can read only the two folders that it's given, and writes no files.
+- **No response is left out.** Every name in either folder that doesn't begin with a dot becomes
+  exactly one response, made from the text that was read under that name. Two copies are accepted
+  exactly when they have the same words and paragraph breaks, and spaces in the same places, where a
+  line break counts as a space. If any copy is missing or differs, the folders are refused and each
+  such response is named. The rest of the message is only tested.
+- **Quotations are exact.** A copy's words spell out its whole file, less the tags and the backslash
+  of each escape, and with only the spacing tidied. A quotation is an unbroken stretch of that, in
+  both readers' files, except that a line break may become a space. Only text that stands between
+  `{` and `>`, or `<` and `}`, is ever taken for a tag. Which of those are tags, the themes that
+  they name, and where a word ends without a space are only tested. Stet's library is trusted to
+  find the lines and the spaces.
+- **A mark runs between its own two tags.** A closing tag closes the latest open mark of its theme,
+  whatever other themes cross it. Every mark comes from the reader's tags, and every tag makes a
+  mark or is noted for a warning. A mark is unclosed just if nothing closes it, and then it ends
+  where its paragraph does. Finding a tag's place among the words is only tested, and that includes
+  whether a mark has any words to hold.
+- **A response counts once.** It adds one to a theme's count if it has any mark of that theme or its
+  subthemes, and otherwise nothing. A subtheme's `either` count is never above its theme's.
+- **The agreement figures leave unclosed marks out.** If only unclosed marks of a reader's give a
+  word a theme, the word is neither an agreement nor a disagreement on that theme. Each total is the
+  number of words of its kind, and together they count every word once. The percentage and kappa
+  follow their formulas, rounded down, so one disagreement rules out 100% and 1.00.
+- **No word goes missing.** The themes are exactly those that were marked and those above them, each
+  once. A theme's passages hold exactly the words that either reader gave it, each once, and say
+  rightly who marked them and whether an unclosed mark was relied on. The unmarked passages hold
+  exactly the words outside every mark. The order of themes and responses is only tested.
+- **Disagreements are complete and real.** Every word that only one reader gave a theme, unless it's
+  left out as above, is in a passage that names that theme and that reader. No other word is. That a
+  passage comes once and in one piece is only tested.
+- **`--theme`** picks exactly the named themes and their subthemes, and refuses just a name that
+  isn't among the themes.
+
+All of those stop at the values that the report is written from. Passing them from one step to the
+next in `main`, laying out and printing the report and the warnings, line numbers and exit codes are
+only tested:
+- src/keystrokes.tests compares words, marks and warnings with an independent model. Its files are
+  generated a character at a time, and it also tries a mark at every place in short texts.
+- src/model.tests compares whole reports with another, on responses that each reader has spaced,
+  wrapped and tagged differently.
+- src/main.tests runs the command on simulated folders, and test/ runs the built program, on up to a
+  million words.
+
+Indexes and arithmetic that aren't proved safe are checked at run time, and no proof says that a run
+finishes. The program can read only the two folders that it's given, and writes no files.
