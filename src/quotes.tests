@@ -19,3 +19,17 @@ test "overlapping marks are quoted once" {
 test "an unclosed mark is quoted, and flagged" {
   expect quoted("a b\n\nc", "a \{p>b\n\nc") == [("b", :second, true)]
 }
+
+test "a quotation that begins after a dash or a Chinese word keeps its sign or bracket" {
+  (before, passage) = each(
+    ("the fee—", "$500 a year"),
+    ("it's cold—", "-5 degrees"),
+    ("it's near—", ".5 miles"),
+    ("it's near—", "½ mile"),
+    ("it's near…", "<5 minutes"),
+    ("he said—", "“no towers”"),
+    ("温度", "-5度"),
+    ("他说", "「停车」"),
+  )
+  expect quoted("{before}\{p>{passage}<p}", before + passage) == [(passage, :first, false)]
+}
