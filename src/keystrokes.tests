@@ -2,7 +2,7 @@
 // with tags anywhere. The model follows NOTES.md, and shares no code with the program.
 import ./reading { Reading }
 
-type Kind = letter | ideograph | punctuation | dash | space | newline
+type Kind = letter | ideograph | opening | closing | symbol | dash | space | newline
 
 table Glyph    | text: Str  | kind: Kind {
   small        | "a"        | :letter
@@ -11,12 +11,12 @@ table Glyph    | text: Str  | kind: Kind {
   arabic       | "ش"        | :letter
   han          | "停"       | :ideograph
   kana         | "の"       | :ideograph
-  apostrophe   | "’"        | :punctuation
-  hyphen       | "-"        | :punctuation
-  open_brace   | `{`        | :punctuation
-  close_brace  | `}`        | :punctuation
-  backslash    | `\`        | :punctuation
-  emoji        | "🌳"       | :punctuation
+  apostrophe   | "’"        | :closing
+  hyphen       | "-"        | :symbol
+  open_brace   | `{`        | :opening
+  close_brace  | `}`        | :closing
+  backslash    | `\`        | :symbol
+  emoji        | "🌳"       | :symbol
   long_dash    | "—"        | :dash
   ellipsis     | "…"        | :dash
   space        | " "        | :space
@@ -64,8 +64,18 @@ fn paragraph_end(keys: [Key], from: Int) -> Int {
 fn starts_word(keys: [Key], word: [Int], at: Int) -> Bool {
   if keys[word[0]..at].any(key => key.is_spacing()) { return true }
 
-  letter = word.last_where(each => keys[each].is_letter()) else return false
-  keys[at].is_letter() and keys[letter..at + 1].any(key => key.kind() is some(:ideograph | :dash))
+  before = keys[..at].filter_map(key => key.kind())
+  if before.last_where(kind => kind is :letter | :ideograph | :space | :newline)
+      is not some(:letter | :ideograph) {
+    return false
+  }
+
+  if before.last_where(kind => kind != :closing) is some(:ideograph | :dash) {
+    return keys[at].kind() is not some(:closing | :dash)
+  }
+
+  after = keys[at..].filter_map(key => key.kind())
+  before.last() != :opening and after.first_where(kind => kind != :opening) == :ideograph
 }
 
 // Returns each word as the indexes of its keys.
@@ -161,7 +171,7 @@ test "a file's words, marks and warnings match the model" (keys: Keys) { check_r
 
 // Generated files seldom have a blank line or both of a mark's tags in one word, so this tries all.
 test "a mark's ends may stand anywhere in any short text" {
-  glyphs: List<Glyph> = [:small, :han, :hyphen, :long_dash, :space, :line_feed]
+  glyphs: List<Glyph> = [:small, :han, :hyphen, :open_brace, :long_dash, :space, :line_feed]
   text = List.filled_by(4, _ => Key.glyph(each(glyphs)))
   for start in 0..=text.size {
     check_reading(text[..start] + [Key.open(:p)] + text[start..])

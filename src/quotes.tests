@@ -1,3 +1,4 @@
+import unicode
 import ./helpers { marked, named }
 
 fn quoted(first: Str, second: Str) -> List<(Text, Credit, Bool)> {
@@ -32,4 +33,39 @@ test "a quotation that begins after a dash or a Chinese word keeps its sign or b
     ("他说", "「停车」"),
   )
   expect quoted("{before}\{p>{passage}<p}", before + passage) == [(passage, :first, false)]
+}
+
+fn characters_in(categories: [Str]) -> List<Char> {
+  var found = List<Char>()
+  for category in categories {
+    ranges = unicode.category_ranges(category) else panic("a test names a real category")
+    for range in ranges.chunks(2) {
+      for code in range[0]..=range[1] {
+        found.push(Char.of(u32(code)) else panic("no surrogates are asked for"))
+      }
+    }
+  }
+
+  found
+}
+
+fn expect_quoted_whole(before: Str, passage: Str, after: Str) {
+  expect quoted("{before}\{p>{passage}<p}{after}", "{before}{passage}{after}")
+    == [("{passage}", :first, false)]
+}
+
+test "a passage may begin with any symbol or opening bracket, wherever a word has ended" {
+  before = each("a ", "a—", "a…”", "停", "停。")
+  word = each("5", "停", " 5")
+  for c in characters_in(["S", "No", "Ps", "Pi"]) + "-–#*§¿".char_list() {
+    expect_quoted_whole(before, "{c}{word}", "")
+  }
+}
+
+test "a passage may end with any symbol or closing punctuation, wherever a word then begins" {
+  word = each("5", "a…", "停")
+  after = each(" a", "停", "「停」")
+  for c in characters_in(["S", "No", "M", "Pe", "Pf", "Pd", "Po"]) {
+    expect_quoted_whole("", "{word}{c}", after)
+  }
 }
