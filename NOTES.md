@@ -30,6 +30,9 @@ SPEC.md leaves these open. Each has the answer that the program follows today.
 ## Other rules
 - Words end at spaces, and after a long dash or an ellipsis. Each Chinese or Japanese character is a
   word, and so is a symbol that stands alone, such as a bullet.
+- Where a word ends without a space, it keeps only the closing punctuation that follows. A sign or an
+  opening bracket begins the next word, as in `fee—$500`. A symbol between two Chinese or Japanese
+  characters is a word of its own.
 - A mark takes a whole word, with its punctuation, just if it holds any of the word's letters or
   digits. In a word that has none, any character will do.
 - A closing tag closes the latest open mark of exactly its theme. One that closes nothing, and a

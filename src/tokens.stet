@@ -8,26 +8,59 @@ pub data Token { text: Text, follows_space: Bool, letters_start: Int, letters_en
 fn is_letter_or_digit(c: Char) -> Bool { unicode.is_letter(c) or unicode.is_digit(c) }
 
 // Chinese and Japanese have no spaces, so a whole paragraph would otherwise be one word.
-fn is_word_by_itself(c: Char) -> Bool { unicode.script(c) is :han | :hiragana | :katakana }
+fn is_word_by_itself(c: Char) -> Bool {
+  is_letter_or_digit(c) and unicode.script(c) is :han | :hiragana | :katakana
+}
 
-// Splits text that has no spaces, as in "cars—and".
+fn is_dash(c: Char) -> Bool { c is '—' | '…' }
+
+fn is_opening(c: Char) -> Bool {
+  unicode.category(c) is :open_punctuation | :initial_punctuation
+}
+
+// What can only belong to the text before it. A sign such as $ or - may belong to the text after.
+fn is_closing(c: Char) -> Bool {
+  is_dash(c)
+    or ".,;:!?。、．，；：！？・،؛؟।".chars.has(c)
+    or unicode.category(c) is :close_punctuation | :final_punctuation | :format
+    or unicode.category(c) is :nonspacing_mark | :spacing_mark | :enclosing_mark
+}
+
+// Whether the character at `at` stays with a word that's complete, or else begins the next one.
+fn stays_behind(run: Str, at: Int, c: Char) -> Bool {
+  next = run[at + c.utf8_size()..].chars.first()
+  match c {
+    // A straight quote may open or close, so what follows it decides.
+    '"' | '\'' => next.map(is_closing) else true
+    // This is a decimal point, as in "near—.5 miles".
+    '.' if next.map(unicode.is_digit) == true and run[..at].chars.last().map(is_dash) == true =>
+      false
+    else => is_closing(c)
+  }
+}
+
+// Splits text that has no spaces, as in "cars—and". A mark takes whole words, so whatever is left
+// with the wrong word is missing from a quotation.
 fn split_run(run: Str) -> List<Str> {
   claim result.size > 0 and result.flat_map(word => word.bytes) == run.bytes
   claim run.is_empty() or every word in result { not word.is_empty() }
 
   var words = List<Str>(), start = 0, has_letters = false, is_complete = false
   for (at, c) in unicode.char_indices(run) {
-    if is_letter_or_digit(c) {
-      if has_letters and (is_complete or is_word_by_itself(c)) {
-        words.push(run[start..at])
-        start = at
-      }
+    invariant 0 <= start <= run.size and words.flat_map(word => word.bytes) == run.bytes[..start]
 
-      has_letters = true
-      is_complete = is_word_by_itself(c)
-    } else if c is '—' | '…' {
-      is_complete = true
+    if is_complete and stays_behind(run, at, c) { continue }
+
+    if is_complete or (has_letters and is_word_by_itself(c)) {
+      (word, _opening_brackets) = unicode.split_suffix_where(run[start..at], is_opening)
+      if not word.is_empty() {
+        words.push(run[start..start + word.size])
+        start += word.size
+      }
     }
+
+    has_letters = has_letters or is_letter_or_digit(c)
+    is_complete = has_letters and (is_dash(c) or is_word_by_itself(c))
   }
 
   words.push(run[start..])

@@ -10,6 +10,13 @@ test "a long dash or an ellipsis ends a word" {
   expect words_of("—cars—and…trees— — so") == "—cars—|and…|trees—|—|so"
 }
 
+test "closing punctuation stays with a word that has ended, and anything else begins the next" {
+  expect words_of("“cars…”—(and)…?!") == "“cars…”—|(and)…?!"
+  expect words_of(`"cars…"—"and…"`) == `"cars…"—|"and…"`
+  expect words_of("near—.5 so….Then fee—€ 5") == "near—|.5|so….|Then|fee—|€|5"
+  expect words_of("说：“好……”-5度.2个50%的👍树") == "说：|“好……”|-5|度.|2|个|50%|的|👍|树"
+}
+
 test "each Chinese or Japanese character is a word" {
   expect words_of("「停车」太难。20台のbus") == "「停|车」|太|难。|20|台|の|bus"
   expect words_of("バスがない") == "バ|ス|が|な|い"
