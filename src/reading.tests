@@ -52,3 +52,8 @@ test "a mark inside a word is a slip too, unless it holds a letter" {
   expect slips_of(text) == ["1 empty x"]
   expect marks_of(`well{x>-k<x}nown {x>?<x}!`) == ["x: well-known", "x: ?!"]
 }
+
+test "an unclosed mark ends with its paragraph, however the break was written" {
+  gap = each("\r\r", "\u{2029}", "\u{2028}\u{2028}", "\n\u{200b}\n")
+  expect marks_of("a \{x>b{gap}c") == ["x?: b"]
+}
