@@ -1,6 +1,8 @@
 // Compares a reading with a slow, plain model, on files that are generated a character at a time,
 // with tags anywhere. The model follows NOTES.md, and shares no code with the program.
+import unicode
 import ./reading { Reading }
+import ./words { Word }
 
 type Kind = letter | ideograph | opening | closing | symbol | dash | space | newline
 
@@ -179,6 +181,38 @@ test "a mark's ends may stand anywhere in any short text" {
       check_reading(
         text[..start] + [Key.open(:p)] + text[start..end] + [Key.close(:p)] + text[end..]
       )
+    }
+  }
+}
+
+// The model has checked files with LF, so the other ways to write a break are compared with that.
+fn with_line_feeds(paragraphs: [Keys]) -> Text {
+  paragraphs.map(keys => typed(keys)).join("\n\n").replace("\r\n", "\n")
+}
+
+test "a file reads the same whatever ends its lines" (first: Keys, second: Keys) {
+  text = with_line_feeds([first, second])
+  expect Reading.parse(text.replace("\n", each("\r", "\r\n", "\r\r\n"))) == Reading.parse(text)
+}
+
+// Editors don't count these separators as lines, so a reader would look for the lower number.
+test "Unicode's separators divide a file in the same way, and add no line numbers" (
+  first: Keys,
+  second: Keys,
+) {
+  text = with_line_feeds([first, second])
+  separated = text.replace("\n\n", each("\n\n", "\u{2029}")).replace("\n", "\u{2028}")
+  (actual, expected) = (Reading.parse(separated), Reading.parse(text))
+  expect actual.words == expected.words.map(word => Word { ..word, line: 1 })
+  expect actual.marks == expected.marks
+}
+
+test "a line is blank whatever invisible characters it holds" {
+  expected = Reading.parse("\{p>a\n\nb")
+  for code in 0..=0xffff {
+    c = Char.of(u32(code)) else continue
+    if c is not '\n' | '\r' and (c.is_space() or unicode.is_default_ignorable(c)) {
+      expect Reading.parse("\{p>a\n{c} {c}\nb") == expected
     }
   }
 }
