@@ -39,8 +39,11 @@ SPEC.md leaves these open. Each has the answer that the program follows today.
   mark that holds no words, are ignored with a warning.
 - A tag's name can't begin or end with a space, or hold any of `{}<>`. A mistyped tag is text, so it
   shows up as a difference between the copies.
-- Only LF or CR LF ends a line. A lone CR or a Unicode paragraph separator counts as a space.
-- A line that holds only tags isn't blank, so it doesn't end a paragraph.
+- A line ends with LF, CR, or LF after any number of CRs. Unicode's line separator ends a line too,
+  and its paragraph separator a paragraph, but they add nothing to line numbers. A form feed is a
+  space.
+- A line that holds only spaces and invisible characters is blank. One that holds only tags isn't,
+  so it doesn't end a paragraph.
 - A quotation shows any run of spaces as one space. It keeps paragraph breaks, and the line breaks
   that both copies have.
 - Marks of one theme that overlap or touch are quoted as one passage.

@@ -42,8 +42,7 @@ fn Reading.add_slip(edit self, kind: SlipKind, tag: PlacedTag) {
 // Tags inside one word move outward, so their positions differ even if there's nothing between
 // them.
 fn holds_words(opening: PlacedTag, closing: PlacedTag) -> Bool {
-  opening.position < closing.position
-    and (opening.line, opening.offset) != (closing.line, closing.offset)
+  opening.position < closing.position and opening.offset != closing.offset
 }
 
 fn Reading.add_closed(edit self, opening: PlacedTag, closing: PlacedTag) {
@@ -66,8 +65,7 @@ fn Reading.add_unclosed(edit self, opening: PlacedTag) {
 }
 
 spec fn spans_words(opening: PlacedTag, closing: PlacedTag) -> Bool {
-  opening.position < closing.position
-    and not (opening.line == closing.line and opening.offset == closing.offset)
+  opening.position < closing.position and opening.offset != closing.offset
 }
 
 spec fn is_between(mark: Mark, opening: PlacedTag, closing: PlacedTag) -> Bool {

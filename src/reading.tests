@@ -19,6 +19,10 @@ test "marks may cross or nest" {
 
 test "a closed mark may span paragraphs" { expect marks_of("a \{x>b\n\nc<x} d") == ["x: b c"] }
 
+test "a mark holds its words even if its tags have the same line number and column" {
+  expect marks_of("a \{x>b\u{2028}c <x}d") == ["x: b c"]
+}
+
 test "an unclosed mark ends with its paragraph" {
   expect marks_of("a \{x>b\nc\n\nd") == ["x?: b c"]
   expect marks_of("a\n\n\{x>b c") == ["x?: b c"]

@@ -1,5 +1,6 @@
 // The words of a response, and the places of one reader's tags among them.
 import unicode
+import ./breaks { Line }
 import ./tags { Side }
 import ./theme { Theme }
 import ./tokens { Token }
@@ -15,7 +16,7 @@ pub table Gap | text: Str {
 pub data Word { text: Text, gap: Gap, line: Int }
 
 // `position` is the number of words before the tag. `ends_paragraph` is true if none of its
-// paragraph's words come after it. `offset` is its place in the stripped line, which two tags in
+// paragraph's words come after it. `offset` is its place in the stripped text, which two tags in
 // one word share if there's no letter between them.
 pub data PlacedTag {
   side: Side,
@@ -26,7 +27,8 @@ pub data PlacedTag {
   ends_paragraph: Bool,
 }
 
-pub data TaggedWords { words: List<Word> = [], tags: List<PlacedTag> = [] }
+// `stripped_size` is the bytes of the lines so far, without their tags.
+pub data TaggedWords { words: List<Word> = [], tags: List<PlacedTag> = [], stripped_size: Size = 0 }
 
 // A tag inside a word moves outward, so that quotations have whole words. A mark that holds only
 // a word's punctuation doesn't take the word.
@@ -57,14 +59,16 @@ spec fn on_new_line(text: [u8], is_first: Bool) -> [u8] {
   }
 }
 
-spec fn tidied_paragraph(lines: [Str]) -> [u8] {
+spec fn tidied_paragraph(lines: [Line]) -> [u8] {
   last = lines.last() else return []
   before = tidied_paragraph(lines[..lines.size - 1])
-  before + on_new_line(tidied_line(last), before.is_empty())
+  before + on_new_line(tidied_line(last.text), before.is_empty())
 }
 
-spec fn paragraphs_of(text: Str) -> [[Str]] {
-  text.lines().split_where(line => unicode.trim(line).is_empty())
+spec fn paragraphs_of(text: Str) -> [[Line]] {
+  breaks.lines(text).split_where(line => {
+    line.text.chars.all(c => c.is_space() or unicode.is_default_ignorable(c))
+  })
 }
 
 // What the respondent wrote in a file: all of it but the tags, with only its spacing tidied.
@@ -74,8 +78,8 @@ pub spec fn tidied(text: Str) -> [u8] {
 
 spec fn listed(placed: [PlacedTag]) -> [(Side, Theme)] { placed.map(tag => (tag.side, tag.theme)) }
 
-spec fn tags_in(lines: [Str]) -> [(Side, Theme)] {
-  lines.flat_map(line => tags.listed(tags.strip(line).tags))
+spec fn tags_in(lines: [Line]) -> [(Side, Theme)] {
+  lines.flat_map(line => tags.listed(tags.strip(line.text).tags))
 }
 
 fn TaggedWords.add_line(edit self, text: Str, line: Int, paragraph_start: Size) {
@@ -96,7 +100,8 @@ fn TaggedWords.add_line(edit self, text: Str, line: Int, paragraph_start: Size) 
       side: tag.side,
       theme: tag.theme,
       line,
-      offset: tokens.skip_inner_punctuation(stripped.text, line_tokens, tag.offset),
+      offset: @stripped_size
+        + tokens.skip_inner_punctuation(stripped.text, line_tokens, tag.offset),
       position,
       ends_paragraph: false,
     })
@@ -123,6 +128,8 @@ fn TaggedWords.add_line(edit self, text: Str, line: Int, paragraph_start: Size) 
 
     @words.push(Word { text: token.text, gap, line })
   }
+
+  @stripped_size += stripped.text.size
 }
 
 // Blank lines separate paragraphs. A line that holds only tags isn't blank.
@@ -132,8 +139,8 @@ pub fn parse(text: Str) -> TaggedWords {
   // No tag is lost, added or moved past another.
   claim listed(result.tags) == paragraphs_of(text).flat_map(lines => tags_in(lines))
 
-  var parsed = TaggedWords {}, line_number = 0
-  paragraphs = text.lines().split_where(line => unicode.trim(line).is_empty())
+  var parsed = TaggedWords {}
+  paragraphs = breaks.lines(text).split_where(line => line.is_blank())
   for done, paragraph in paragraphs {
     invariant spelled(parsed.words) == paragraphs[..done].flat_map(lines => tidied_paragraph(lines))
     invariant listed(parsed.tags) == paragraphs[..done].flat_map(lines => tags_in(lines))
@@ -148,15 +155,12 @@ pub fn parse(text: Str) -> TaggedWords {
       invariant first_word <= parsed.words.size
       invariant (parsed.words.size == first_word) == tidied_paragraph(paragraph[..at]).is_empty()
 
-      line_number += 1
-      parsed.add_line(line, line_number, first_word)
+      parsed.add_line(line.text, line.number, first_word)
     }
 
     for edit tag in parsed.tags[first_tag..] {
       tag.ends_paragraph = tag.position == parsed.words.size
     }
-
-    line_number += 1  // This is the blank line.
   }
 
   parsed
