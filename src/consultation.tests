@@ -38,3 +38,11 @@ test "each slip gets a warning" {
     `ben/1.txt:1: {z> marks no words, and is ignored`,
   ]
 }
+
+test "a mismatch shows each copy's words without adding spaces" {
+  expect consulted([("no—cars 停车", "few—cars\n停车")]) fails Incomparable {
+    problems: [
+      `1.txt: the texts differ: ana's line 1 has "no—cars 停车" where ben's line 1 has "few—cars 停车"`,
+    ],
+  }
+}
