@@ -19,7 +19,12 @@ const excerpt_words = 4
 // Describes a copy at the place where it differs from the `other` one.
 fn excerpt(reader: Str, reading: Reading, other: Reading, position: Size) -> Text {
   word = reading.words.get(position) else return "{reader}'s copy ends"
-  shown = reading.words[position..].first_items(excerpt_words).map(each => each.text).join(" ")
+  var shown = copy word.text
+  for next in reading.words[position + 1..].first_items(excerpt_words - 1) {
+    if next.gap != :nothing { shown.add(" ") }
+    shown.add(next.text)
+  }
+
   only_gap_differs = other.words.get(position) is some(twin) and twin.text == word.text
   place = match word.gap {
     :paragraph if only_gap_differs => "starts a paragraph with"
