@@ -94,12 +94,14 @@ spec fn begins_with_a_word(line_tokens: [Token]) -> Bool {
 
 pub fn split(line: Str) -> List<Token> {
   claim spelled(result) == spaced(unicode.words(line))
+  claim result.count(token => token.follows_space) == unicode.words(line).size
   claim result.is_empty() or begins_with_a_word(result)
 
   var tokens = List<Token>(), at = 0
   runs = unicode.words(line)
   for done, run in runs {
     invariant spelled(tokens) == spaced(runs[..done])
+    invariant tokens.count(token => token.follows_space) == done
 
     (spaces, _) = unicode.split_prefix_where(line[at..], c => c.is_space())
     at += spaces.size
@@ -109,6 +111,7 @@ pub fn split(line: Str) -> List<Token> {
         == spaced(runs[..done])
           + (if index == 0 { "" } else { " " }).bytes
           + words[..index].flat_map(each => each.bytes)
+      invariant tokens.count(token => token.follows_space) == done + min(index, 1)
       invariant (tokens.is_empty() and index == 0) or begins_with_a_word(tokens)
 
       tokens.push(token_at(at, word, follows_space: index == 0))

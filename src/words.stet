@@ -76,6 +76,13 @@ pub spec fn tidied(text: Str) -> [u8] {
   paragraphs_of(text).flat_map(lines => tidied_paragraph(lines))
 }
 
+spec fn count_spaced(all_words: [Word]) -> Int { all_words.count(word => word.gap != :nothing) }
+
+// How many stretches of text the spaces divide these lines into.
+spec fn runs_in(lines: [Line]) -> Int {
+  lines.sum(line => unicode.words(tags.strip(line.text).text).size)
+}
+
 spec fn listed(placed: [PlacedTag]) -> [(Side, Theme)] { placed.map(tag => (tag.side, tag.theme)) }
 
 spec fn tags_in(lines: [Line]) -> [(Side, Theme)] {
@@ -85,6 +92,7 @@ spec fn tags_in(lines: [Line]) -> [(Side, Theme)] {
 fn TaggedWords.add_line(edit self, text: Str, line: Int, paragraph_start: Size) {
   proved require paragraph_start <= @words.size
   claim listed(@tags) == listed(old @tags) + tags.listed(tags.strip(text).tags)
+  claim count_spaced(@words) == count_spaced(old @words) + unicode.words(tags.strip(text).text).size
   claim @words.size >= (old @words).size
   claim (@words.size == (old @words).size) == tidied_line(text).is_empty()
   claim spelled(@words)
@@ -111,6 +119,8 @@ fn TaggedWords.add_line(edit self, text: Str, line: Int, paragraph_start: Size) 
     spec done = tokens.spelled(line_tokens[..index])
 
     invariant @words.size == (old @words).size + index
+    invariant count_spaced(@words)
+      == count_spaced(old @words) + line_tokens[..index].count(each => each.follows_space)
     invariant index == 0 or done.size > 1
     invariant spelled(@words)
       == spelled(old @words)
@@ -136,6 +146,9 @@ fn TaggedWords.add_line(edit self, text: Str, line: Int, paragraph_start: Size) 
 pub fn parse(text: Str) -> TaggedWords {
   claim spelled(result.words) == tidied(text)
 
+  // Each space or break begins a word, so none of them is hidden inside one.
+  claim count_spaced(result.words) == paragraphs_of(text).sum(lines => runs_in(lines))
+
   // No tag is lost, added or moved past another.
   claim listed(result.tags) == paragraphs_of(text).flat_map(lines => tags_in(lines))
 
@@ -144,7 +157,9 @@ pub fn parse(text: Str) -> TaggedWords {
   for done, paragraph in paragraphs {
     invariant spelled(parsed.words) == paragraphs[..done].flat_map(lines => tidied_paragraph(lines))
     invariant listed(parsed.tags) == paragraphs[..done].flat_map(lines => tags_in(lines))
+    invariant count_spaced(parsed.words) == paragraphs[..done].sum(lines => runs_in(lines))
 
+    spec runs_before = count_spaced(parsed.words)
     spec before = spelled(parsed.words)
     spec tags_before = listed(parsed.tags)
     first_word = parsed.words.size
@@ -152,6 +167,7 @@ pub fn parse(text: Str) -> TaggedWords {
     for at, line in paragraph {
       invariant spelled(parsed.words) == before + tidied_paragraph(paragraph[..at])
       invariant listed(parsed.tags) == tags_before + tags_in(paragraph[..at])
+      invariant count_spaced(parsed.words) == runs_before + runs_in(paragraph[..at])
       invariant first_word <= parsed.words.size
       invariant (parsed.words.size == first_word) == tidied_paragraph(paragraph[..at]).is_empty()
 
