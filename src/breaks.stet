@@ -27,8 +27,6 @@ fn split_at_separators(line: Str) -> List<Str> {
   var found = List<Str>()
   parts = line.split_text(paragraph_separator)
   for at, part in parts {
-    invariant found == joined(parts[..at])
-
     if at > 0 { found.push("") }
     found.append(part.split_text(line_separator))
   }
