@@ -213,6 +213,9 @@ test "a line is blank whatever invisible characters it holds" {
     c = Char.of(u32(code)) else continue
     if c is not '\n' | '\r' and (c.is_space() or unicode.is_default_ignorable(c)) {
       expect Reading.parse("\{p>a\n{c} {c}\nb") == expected
+
+      // A reader who puts a tag on such a line has the same words as one who doesn't.
+      expect Reading.parse("\{p> {c}\na\n{c}<p}") == Reading.parse("\{p>\na\n<p}")
     }
   }
 }
