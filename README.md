@@ -48,7 +48,7 @@ These are proved for every input, apart from the parts that they call only teste
   line break counts as a space. If any copy is missing or differs, the folders are refused and each
   such response is named. The rest of the message is only tested.
 - **Quotations are exact.** A copy's words spell out its whole file, less the tags, the backslash
-  of each escape and any invisible characters on blank lines, and with only the spacing tidied. A quotation is an unbroken stretch of that, in
+  of each escape and any lines with nothing visible, and with only the spacing tidied. A quotation is an unbroken stretch of that, in
   both readers' files, except that a line break may become a space. Only text that stands between
   `{` and `>`, or `<` and `}`, is ever taken for a tag. Which of those are tags, the themes that
   they name, and where a word ends without a space are only tested. Stet's library is trusted to

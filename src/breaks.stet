@@ -51,6 +51,6 @@ pub fn lines(text: Str) -> List<Line> {
 }
 
 // Pasted mail often has a zero-width space on a line that looks empty.
-pub fn Line.is_blank(self) -> Bool {
-  @text.chars.all(c => c.is_space() or unicode.is_default_ignorable(c))
+pub fn is_blank(text: Str) -> Bool {
+  text.chars.all(c => c.is_space() or unicode.is_default_ignorable(c))
 }

@@ -44,9 +44,19 @@ pub spec fn spelled(all_words: [Word]) -> [u8] {
   all_words.flat_map(word => word.gap.text.bytes + word.text.bytes)
 }
 
+spec fn shows_nothing(text: Str) -> Bool {
+  text.chars.all(c => c.is_space() or unicode.is_default_ignorable(c))
+}
+
+// The stretches of text between a line's spaces, once its tags are out.
+spec fn runs_of(line: Str) -> [Str] {
+  text = tags.strip(line).text
+  if shows_nothing(text) { [] } else { unicode.words(text) }
+}
+
 // A line without its tags, with no space at its ends, and one space for each run of them inside it.
 spec fn tidied_line(line: Str) -> [u8] {
-  text = tokens.spaced(unicode.words(tags.strip(line).text))
+  text = tokens.spaced(runs_of(line))
   if text.is_empty() { [] } else { text[1..] }
 }
 
@@ -66,9 +76,7 @@ spec fn tidied_paragraph(lines: [Line]) -> [u8] {
 }
 
 spec fn paragraphs_of(text: Str) -> [[Line]] {
-  breaks.lines(text).split_where(line => {
-    line.text.chars.all(c => c.is_space() or unicode.is_default_ignorable(c))
-  })
+  breaks.lines(text).split_where(line => shows_nothing(line.text))
 }
 
 // What the respondent wrote in a file: all of it but the tags, with only its spacing tidied.
@@ -78,10 +86,7 @@ pub spec fn tidied(text: Str) -> [u8] {
 
 spec fn count_spaced(all_words: [Word]) -> Int { all_words.count(word => word.gap != :nothing) }
 
-// How many stretches of text the spaces divide these lines into.
-spec fn runs_in(lines: [Line]) -> Int {
-  lines.sum(line => unicode.words(tags.strip(line.text).text).size)
-}
+spec fn runs_in(lines: [Line]) -> Int { lines.sum(line => runs_of(line.text).size) }
 
 spec fn listed(placed: [PlacedTag]) -> [(Side, Theme)] { placed.map(tag => (tag.side, tag.theme)) }
 
@@ -92,14 +97,19 @@ spec fn tags_in(lines: [Line]) -> [(Side, Theme)] {
 fn TaggedWords.add_line(edit self, text: Str, line: Int, paragraph_start: Size) {
   proved require paragraph_start <= @words.size
   claim listed(@tags) == listed(old @tags) + tags.listed(tags.strip(text).tags)
-  claim count_spaced(@words) == count_spaced(old @words) + unicode.words(tags.strip(text).text).size
+  claim count_spaced(@words) == count_spaced(old @words) + runs_of(text).size
   claim @words.size >= (old @words).size
   claim (@words.size == (old @words).size) == tidied_line(text).is_empty()
   claim spelled(@words)
     == spelled(old @words) + on_new_line(tidied_line(text), (old @words).size == paragraph_start)
 
   stripped = tags.strip(text)
-  line_tokens = tokens.split(stripped.text)
+  line_tokens = if breaks.is_blank(stripped.text) {
+    List<Token>()
+  } else {
+    tokens.split(stripped.text)
+  }
+
   for at, tag in stripped.tags {
     invariant listed(@tags) == listed(old @tags) + tags.listed(stripped.tags[..at])
 
@@ -153,7 +163,7 @@ pub fn parse(text: Str) -> TaggedWords {
   claim listed(result.tags) == paragraphs_of(text).flat_map(lines => tags_in(lines))
 
   var parsed = TaggedWords {}
-  paragraphs = breaks.lines(text).split_where(line => line.is_blank())
+  paragraphs = breaks.lines(text).split_where(line => breaks.is_blank(line.text))
   for done, paragraph in paragraphs {
     invariant spelled(parsed.words) == paragraphs[..done].flat_map(lines => tidied_paragraph(lines))
     invariant listed(parsed.tags) == paragraphs[..done].flat_map(lines => tags_in(lines))
