@@ -3,8 +3,21 @@
 ## Open questions
 SPEC.md leaves these open. Each has the answer that the program follows today.
 
+- **What ends a paragraph?** A blank line, and not a single line break. So in a response with one
+  line for each paragraph, as a web form may save it, an unclosed mark runs to the end of the
+  response. Ending it with its line would instead cut it short in text that's wrapped.
 - **May a mark be closed in a later paragraph?** Yes. A mark is unclosed only if nothing in its
-  response closes it.
+  response closes it. So a forgotten closing tag and a stray one further on make one long mark, with
+  no warning. The alternative is that every mark ends with its paragraph.
+- **What if a respondent's own text looks like a tag?** The readers have to escape it. If neither
+  does, `{a walk of <5 min}` is quoted as `{a walk of`, with only a warning that `<5 min}` closes no
+  mark. A list of the allowed themes, or the submitted files, would let the program tell.
+- **Which names are themes?** Any. A misspelled name, or one with an invisible character in it, gets
+  a row of its own and splits the count. A list of the allowed themes would catch that too.
+- **Who marked a passage if the readers' marks touch but share no word?** It's one quotation, by
+  "both readers, with different extents". The alternative is two, each by one reader.
+- **Where do words end in Thai, Lao, Khmer or Burmese?** Only where they do in English, so a mark
+  takes the whole phrase between two spaces. Finding their words would take a dictionary.
 - **What does it mean to leave an unclosed mark out of the agreement figures?** Its words are left
   out for both readers, for its theme and the themes above it. Dropping just the mark would turn the
   other reader's matching mark into a disagreement. Words that the same reader also gave that theme
@@ -16,7 +29,9 @@ SPEC.md leaves these open. Each has the answer that the program follows today.
   only the readers' copies, so it can't notice a change that both of them made.
 - **What if the texts of one response don't match?** There's no report at all, since counts that
   lack a response could be published by mistake.
-- **Is a respondent a response?** Yes. Someone who sent two responses counts twice.
+- **Is a respondent a response?** Yes. Someone who sent two responses counts twice. So does a
+  response whose backup, such as `1.txt~`, is in both folders. Reading only `.txt` files would stop
+  that, but could overlook a response.
 
 ## Rules that must always hold
 1. A response counts once toward a theme, however often it raises that theme or its subthemes.
@@ -43,16 +58,16 @@ SPEC.md leaves these open. Each has the answer that the program follows today.
   and its paragraph separator a paragraph, but they add nothing to line numbers. A form feed is a
   space.
 - A line that holds only spaces and invisible characters is blank. One that holds only tags isn't,
-  so it doesn't end a paragraph.
+  so it doesn't end a paragraph, and a tag on the line between two paragraphs joins them.
 - A quotation shows any run of spaces as one space. It keeps paragraph breaks, and the line breaks
   that both copies have.
 - Marks of one theme that overlap or touch are quoted as one passage.
 - On a terminal, control characters and direction marks in a quotation are shown as U+FFFD. A file
   or a pipe gets them unchanged.
 - Agreement and kappa are rounded down, and are shown as `-` where they have no value.
-- Themes are printed in lower case. Themes and responses are sorted by their characters' codes, so
-  10.txt comes before 2.txt.
+- Themes are printed with their case folded, so `Straße` is `strasse`. Themes and responses are
+  sorted by their characters' codes, so 10.txt comes before 2.txt.
 - Names in a folder that begin with a dot are skipped. Anything else has to be a response, so a
-  subfolder is refused.
+  subfolder is refused, as is a link that leads out of the folder.
 - Readers are named after their folders. Giving the same folder twice is refused.
 - `--theme` refuses a theme that nobody marked, and doesn't change which passages are unmarked.

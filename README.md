@@ -22,7 +22,8 @@ mark opens with `{theme>` and closes with `<theme}`. Marks may overlap or cross:
 - Blank lines separate paragraphs. A mark that's never closed ends with its paragraph, and gets a
   warning.
 - Other brackets, such as `[sic]`, are ordinary text. If a respondent wrote something that looks
-  like a tag, put a backslash after its first character: `{\a>` stands for `{a>`.
+  like a tag, put a backslash after its first character: `{\a>` stands for `{a>`. Otherwise it's
+  taken for a tag, and is missing from quotations.
 
 ## The report
 `--show` picks a section, and `--theme` a theme with its subthemes. Both can be repeated.
@@ -37,7 +38,8 @@ mark opens with `{theme>` and closes with `<theme}`. Marks may overlap or cross:
 
 The exit code is 0 after a report, even with warnings. It's 1 if the texts differ or a reader lacks
 a response, and then each such response is listed in place of the report. It's 2 for a wrong option
-or input that can't be read, and 3 if the report couldn't be written.
+or input that can't be read, and 3 if the report couldn't be written. A closed pipe, as with
+`| head`, gives 141.
 
 ## What's proved and what's tested
 These are proved for every input, apart from the parts that they call only tested.
@@ -48,11 +50,12 @@ These are proved for every input, apart from the parts that they call only teste
   line break counts as a space. If any copy is missing or differs, the folders are refused and each
   such response is named. The rest of the message is only tested.
 - **Quotations are exact.** A copy's words spell out its whole file, less the tags, the backslash
-  of each escape and any lines with nothing visible, and with only the spacing tidied. A quotation is an unbroken stretch of that, in
-  both readers' files, except that a line break may become a space. Only text that stands between
-  `{` and `>`, or `<` and `}`, is ever taken for a tag. Which of those are tags, the themes that
-  they name, and where a word ends without a space are only tested. Stet's library is trusted to
-  find the lines and the spaces.
+  of each escape and any lines with nothing visible, and with only the spacing tidied. Each space
+  or break ends a word. A quotation is an unbroken stretch of that text, in both readers' files,
+  except that a line break may become a space. Only text that stands between `{` and `>`, or `<` and
+  `}`, is ever taken for a tag. Which of those are tags, the themes that they name, and where a word
+  ends without a space are only tested. So it's only tested that a quotation starts and stops where
+  the reader's tags do. Stet's library is trusted to split text at line endings and spaces.
 - **A mark runs between its own two tags.** A closing tag closes the latest open mark of its theme,
   whatever other themes cross it. Every mark comes from the reader's tags, and every tag makes a
   mark or is noted for a warning. A mark is unclosed just if nothing closes it, and then it ends
@@ -78,7 +81,9 @@ All of those stop at the values that the report is written from. Passing them fr
 next in `main`, laying out and printing the report and the warnings, line numbers and exit codes are
 only tested:
 - src/keystrokes.tests compares words, marks and warnings with an independent model. Its files are
-  generated a character at a time, and it also tries a mark at every place in short texts.
+  generated a character at a time, and it also tries a mark at every place in short texts. It
+  checks that other line endings and invisible characters on blank lines change nothing.
+- src/quotes.tests puts each of Unicode's symbols and brackets at the ends of a marked passage.
 - src/model.tests compares whole reports with another, on responses that each reader has spaced,
   wrapped and tagged differently.
 - src/main.tests runs the command on simulated folders, and test/ runs the built program, on up to a
