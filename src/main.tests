@@ -11,6 +11,14 @@ fn with_folders(scene: fn()) {
   ])
 }
 
+// Gives each reader a folder with just their copy of 1.txt.
+fn with_copies(first: Str, second: Str, scene: fn()) {
+  scenarios.run(main, autostart: false, scene: scene, files: [
+    ("ana/1.txt", first),
+    ("ben/1.txt", second),
+  ])
+}
+
 fn refused(exit_code: Int, message: Str) -> CommandResult {
   CommandResult { exit_code, stderr: "themes: {message}\n" }
 }
@@ -148,6 +156,39 @@ test "there's no report unless both readers have the same texts" with scenarios 
     write_file("ben/3.txt", "Yes")
     expect run_command("ana ben")
       == refused(1, `3.txt: the texts differ: ana's line 1 has "No" where ben's line 1 has "Yes"`)
+  })
+}
+
+test "a closing tag that closes no mark in either copy is refused" with scenarios {
+  text = `{walking>I want shops {a walk of <5 min} from home.<walking}` + "\n"
+  with_copies(text, text, () => {
+    expect run_command("ana ben") == refused(
+      1,
+      `1.txt: <5 min} closes no mark on ana's line 1 or ben's line 1: remove the tag or, if the `
+        + "respondent wrote it, escape it with a backslash after the <",
+    )
+  })
+}
+
+test "once it's escaped it's quoted, and a stray tag in one copy is only a warning" with scenarios {
+  text = `{walking>I want shops {a walk of <\5 min} from home.<walking} Thanks.`
+  with_copies("{text}<shade}\n", "{text}<parking}\n", () => {
+    expect run_command("ana ben --show quotes") == CommandResult {
+      stdout: """
+        # Quotations
+
+        ## walking: 1 respondent
+
+        1.txt, line 1 (both readers)
+        > I want shops \{a walk of <5 min} from home.
+
+        """,
+      stderr: """
+        themes: warning: ana/1.txt:1: <shade} closes no mark, and is ignored
+        themes: warning: ben/1.txt:1: <parking} closes no mark, and is ignored
+
+        """,
+    }
   })
 }
 
