@@ -63,3 +63,29 @@ test "an excerpt is text that a reader can find in the line" (pieces: List<Piece
     expect line.contains(shown.trim_prefix(`ana's line 1 has "`).trim_suffix(`"`))
   }
 }
+
+// What a respondent may write. There's no ">", since README.md gives opening tags as a limit.
+table Scrap    | text: Str {
+  word         | "a"
+  space        | " "
+  open_brace   | `{`
+  close_brace  | `}`
+  less_than    | "<"
+  slash        | "/"
+  distance     | `<5 min}`
+  theme_in_use | `<P}`
+}
+
+test "a quotation is what the respondent submitted, or else there's no report" (
+  scraps: List<Scrap>,
+) {
+  submitted = "I {scraps.map(scrap => scrap.text).join("")} say".words().list().join(" ")
+  (ana, ben) = each((`{p>_<p}`, `{p>_<p}`), (`{p>_<p}`, "_"), ("_", `{q>{p>_<q}<p}`))
+  consultation = consulted([(ana.replace("_", submitted), ben.replace("_", submitted))]) catch e {
+    expect submitted.contains("<") and e.problems.size == 1 and e.problems[0].contains("backslash")
+    return
+  }
+
+  response = consultation.responses[0]
+  expect quotes.find(response, named("p")).map(each => response.quote(each.span)) == [submitted]
+}

@@ -1,6 +1,7 @@
 // One response as both readers marked it. It can only be made from two copies of the same text.
 import ./reading { Reading }
 import ./spans { Span }
+import ./theme { Theme }
 import ./words { Gap, Word }
 
 part proofs/response
@@ -11,6 +12,8 @@ pub type Response {
   pub readonly second: Reading,
 }
   claim is_same_text(@first.words, @second.words)
+  // The respondent may have written such a tag, and then a quotation would lack those words.
+  claim not share_a_stray_tag(@first, @second)
 
 // The position of the first word that differs, or that only one copy has.
 pub data Mismatch { position: Size }
@@ -23,6 +26,15 @@ spec fn is_same_word(a: Word, b: Word) -> Bool {
 
 pub spec fn is_same_text(a: [Word], b: [Word]) -> Bool {
   a.size == b.size and every i in 0..a.size { is_same_word(a[i], b[i]) }
+}
+
+// The copy has a closing tag of this theme that closes no mark.
+spec fn has_stray_tag(reading: Reading, theme: Theme) -> Bool {
+  any slip in reading.slips { slip.kind == :unopened and slip.theme == theme }
+}
+
+pub spec fn share_a_stray_tag(first: Reading, second: Reading) -> Bool {
+  any theme: Theme { has_stray_tag(first, theme) and has_stray_tag(second, theme) }
 }
 
 // An editor may wrap the lines afresh once there are tags in them.
