@@ -9,9 +9,6 @@ SPEC.md leaves these open. Each has the answer that the program follows today.
 - **May a mark be closed in a later paragraph?** Yes. A mark is unclosed only if nothing in its
   response closes it. So a forgotten closing tag and a stray one further on make one long mark, with
   no warning. The alternative is that every mark ends with its paragraph.
-- **What if a respondent's own text looks like a tag?** The readers have to escape it. If neither
-  does, `{a walk of <5 min}` is quoted as `{a walk of`, with only a warning that `<5 min}` closes no
-  mark. A list of the allowed themes, or the submitted files, would let the program tell.
 - **Which names are themes?** Any. A misspelled name, or one with an invisible character in it, gets
   a row of its own and splits the count. A list of the allowed themes would catch that too.
 - **Who marked a passage if the readers' marks touch but share no word?** It's one quotation, by
@@ -50,8 +47,12 @@ SPEC.md leaves these open. Each has the answer that the program follows today.
   characters is a word of its own.
 - A mark takes a whole word, with its punctuation, just if it holds any of the word's letters or
   digits. In a word that has none, any character will do.
-- A closing tag closes the latest open mark of exactly its theme. One that closes nothing, and a
-  mark that holds no words, are ignored with a warning.
+- A closing tag closes the latest open mark of exactly its theme. One that closes nothing in one
+  copy alone, and a mark that holds no words, are ignored with a warning.
+- If both copies have a closing tag of one name that closes nothing, the response is at fault,
+  wherever the two tags stand. Names are compared and shown as themes are, with their case folded.
+  Its line names the earliest such tag in the first reader's copy, and the first line of each copy
+  where that tag closes nothing. If the texts also differ, it says only that.
 - A tag's name can't begin or end with a space, or hold any of `{}<>`. A mistyped tag is text, so it
   shows up as a difference between the copies.
 - A line ends with LF, CR, or LF after any number of CRs. Unicode's line separator ends a line too,

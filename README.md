@@ -22,8 +22,11 @@ mark opens with `{theme>` and closes with `<theme}`. Marks may overlap or cross:
 - Blank lines separate paragraphs. A mark that's never closed ends with its paragraph, and gets a
   warning.
 - Other brackets, such as `[sic]`, are ordinary text. If a respondent wrote something that looks
-  like a tag, put a backslash after its first character: `{\a>` stands for `{a>`. Otherwise it's
-  taken for a tag, and is missing from quotations.
+  like a tag, put a backslash after its first character: `{\a>` stands for `{a>`, and `<\5 min}`
+  for `<5 min}`. Do it in both copies.
+- If both copies have a closing tag of the same name that closes no mark, the respondent may have
+  written it, so there's no report until it's removed or escaped. In one copy alone, it gets a
+  warning.
 
 ## The report
 `--show` picks a section, and `--theme` a theme with its subthemes. Both can be repeated.
@@ -36,10 +39,10 @@ mark opens with `{theme>` and closes with `<theme}`. Marks may overlap or cross:
 | `disagreements` | The passages that only one reader gave a theme, in the order of the text. |
 | `unmarked` | The passages that neither reader gave any theme. |
 
-The exit code is 0 after a report, even with warnings. It's 1 if the texts differ or a reader lacks
-a response, and then each such response is listed in place of the report. It's 2 for a wrong option
-or input that can't be read, and 3 if the report couldn't be written. A closed pipe, as with
-`| head`, gives 141.
+The exit code is 0 after a report, even with warnings. It's 1 if the texts differ, a reader lacks a
+response or both copies have the same stray closing tag, and then each such response is listed in
+place of the report. It's 2 for a wrong option or input that can't be read, and 3 if the report
+couldn't be written. A closed pipe, as with `| head`, gives 141.
 
 ## What's proved and what's tested
 These are proved for every input, apart from the parts that they call only tested.

@@ -3,7 +3,7 @@ import ./counts { has_theme }
 import ./coverage
 import ./quotes
 import ./reading { Reading }
-import ./response { Mismatch, Response, is_same_text }
+import ./response { Mismatch, Response, SharedStrayTag, is_same_text, share_a_stray_tag }
 import ./theme { Theme }
 
 // One reader's marked copies, by file name.
@@ -44,11 +44,12 @@ spec fn is_read_from(response: Response, first: Folder, second: Folder) -> Bool 
     and response.second == Reading.parse(second_text)
 }
 
-// A reader has no copy of this response, or the two copies differ.
+// A reader has no copy of this response, the two copies differ, or they share a stray closing tag.
 spec fn is_at_fault(name: Str, first: Folder, second: Folder) -> Bool {
   first_text = first.files.get(name) else return true
   second_text = second.files.get(name) else return true
   not is_same_text(Reading.parse(first_text).words, Reading.parse(second_text).words)
+    or share_a_stray_tag(Reading.parse(first_text), Reading.parse(second_text))
 }
 
 fn compare(name: Str, first: Folder, second: Folder) -> Response {
@@ -59,10 +60,21 @@ fn compare(name: Str, first: Folder, second: Folder) -> Response {
   second_text = second.files.get(name) else fail Problem { text: "{second.reader} has no copy" }
   first_copy = Reading.parse(first_text)
   second_copy = Reading.parse(second_text)
-  Response(name, first_copy, second_copy) catch Mismatch { position } {
-    ours = excerpt(first.reader, first_copy, second_copy, position)
-    theirs = excerpt(second.reader, second_copy, first_copy, position)
-    fail Problem { text: "the texts differ: {ours} where {theirs}" }
+  Response(name, first_copy, second_copy) catch e {
+    text = match e {
+      Mismatch(mismatch) => {
+        ours = excerpt(first.reader, first_copy, second_copy, mismatch.position)
+        theirs = excerpt(second.reader, second_copy, first_copy, mismatch.position)
+        "the texts differ: {ours} where {theirs}"
+      }
+      SharedStrayTag(tag) => {
+        lines = "{first.reader}'s line {tag.first_line} or {second.reader}'s line {tag.second_line}"
+        "<{tag.theme}} closes no mark on {lines}: remove the tag or, if the respondent wrote it, "
+          + "escape it with a backslash after the <"
+      }
+    }
+
+    fail Problem { text }
   }
 }
 

@@ -18,6 +18,31 @@ test "every response whose texts differ is reported, with the place" {
   }
 }
 
+fn stray_problem(name: Str, tag: Str, ana_line: Int, ben_line: Int) -> Text {
+  "{name}: {tag} closes no mark on ana's line {ana_line} or ben's line {ben_line}: remove the tag "
+    + "or, if the respondent wrote it, escape it with a backslash after the <"
+}
+
+test "a stray tag in both copies gets one line for its response, unless the texts differ too" {
+  copies = [
+    ("a<X}\nb", "a\n\{x>b<x}\n<x}"),
+    ("a<x} b", "a<x} c"),
+    ("a<w}\nb<y}\nc<x}<y}", "a<x}\nb\nc<y}\n<y}"),
+  ]
+  expect consulted(copies) fails Incomparable {
+    problems: [
+      stray_problem("1.txt", `<x}`, 1, 3),
+      `2.txt: the texts differ: ana's line 1 has "b" where ben's line 1 has "c"`,
+      stray_problem("3.txt", `<y}`, 2, 3),
+    ],
+  }
+}
+
+test "a stray tag is accepted unless the same response's other copy has one of its name" {
+  other = each(`a<x/y}`, `{x>a<x}`, `{x>a`, `{x><x}a`)
+  expect consulted([(`a<x}`, other), (other, `a<x}`)]).responses.size == 2
+}
+
 test "a response that only one reader has is reported" {
   ana = Folder { reader: "ana", files: Map.of_pairs([("c", ""), ("b", "")]) }
   ben = Folder { reader: "ben", files: Map.of_pairs([("a", ""), ("b", "")]) }

@@ -1,5 +1,6 @@
 // Compares the whole report with a slow, plain model, on generated responses. The model works from
 // the generated words and tags, and shares no code with the program.
+import ./consultation { Consultation, Incomparable }
 import ./helpers { consulted }
 import ./report
 
@@ -93,6 +94,38 @@ fn closed_at(slots: [Slot], reader: Reader, topic: Topic, start: Int) -> Int? {
   }
 
   none
+}
+
+// Whether the reader typed a closing tag after this word, and no opening tag is matched with it.
+fn is_stray(slots: [Slot], reader: Reader, at: Int) -> Bool {
+  topic = slots[at].typing(reader).closes else return false
+  for start, slot in slots {
+    if slot.typing(reader).opens == topic and closed_at(slots, reader, topic, start) == at {
+      return false
+    }
+  }
+
+  true
+}
+
+fn stray_topics(slots: [Slot], reader: Reader) -> List<Topic> {
+  List
+    .filled_by(slots.size, at => at)
+    .filter(at => is_stray(slots, reader, at))
+    .filter_map(at => slots[at].typing(reader).closes)
+}
+
+// Ben removes each stray tag of a topic for which Ana has one too, as the refusal asks.
+fn mended(slots: Slots) -> Slots {
+  var kept = slots
+  for at, slot in slots {
+    topic = slot.ben.closes else continue
+    if is_stray(slots, :ben, at) and stray_topics(slots, :ana).has(topic) {
+      kept[at].ben.closes = none
+    }
+  }
+
+  kept
 }
 
 type State = bare | doubtful | sure
@@ -254,9 +287,29 @@ fn without_layout(text: Str) -> List<Text> {
   })
 }
 
-test "the whole report matches the model" (responses: Responses) {
+fn typed_and_read(responses: [Slots]) -> Consultation {
   copies = responses.map(slots => (typed_by(:ana, slots), typed_by(:ben, slots)))
-  consultation = consulted(copies.map(pair => (pair.0[..], pair.1[..])))
+  consulted(copies.map(pair => (pair.0[..], pair.1[..])))
+}
+
+test "just the responses whose copies share a stray tag are refused" (responses: Responses) {
+  var expected = List<Text>(), refused = List<Text>()
+  for index, slots in responses {
+    bens = stray_topics(slots, :ben)
+    topic = stray_topics(slots, :ana).first_where(each => bens.has(each)) else continue
+    expected.push("{index + 1}.txt: <{topic.label}}")
+  }
+
+  _ = typed_and_read(responses) catch Incomparable { problems } {
+    refused = problems.map(problem => "{problem.cut_text(" closes no mark").0}")
+  }
+
+  expect refused == expected
+}
+
+test "the whole report matches the model" (drawn: Responses) {
+  responses = drawn.map(mended)
+  consultation = typed_and_read(responses)
   actual = report.write(consultation, consultation.themes(), report.Section.all)
   expect without_layout(actual) == without_layout(expected_report(responses))
 }

@@ -18,6 +18,9 @@ pub type Response {
 // The position of the first word that differs, or that only one copy has.
 pub data Mismatch { position: Size }
 
+// A closing tag that closes no mark in either copy, and the first line of each where it does so.
+pub data SharedStrayTag { theme: Theme, first_line: Int, second_line: Int }
+
 spec fn is_same_word(a: Word, b: Word) -> Bool {
   a.text == b.text
     and (a.gap == :paragraph) == (b.gap == :paragraph)
@@ -37,13 +40,40 @@ pub spec fn share_a_stray_tag(first: Reading, second: Reading) -> Bool {
   any theme: Theme { has_stray_tag(first, theme) and has_stray_tag(second, theme) }
 }
 
+// Returns the earliest in the first copy, if there are several.
+fn shared_stray_tag(first: Reading, second: Reading) -> SharedStrayTag? {
+  claim (result is not none) == share_a_stray_tag(first, second)
+
+  var second_lines = Map<Theme, Int>()
+  for done, slip in second.slips {
+    invariant every theme, _ in second_lines { has_stray_tag(second, theme) }
+    invariant every each in second.slips[..done] {
+      if each.kind == :unopened { second_lines.has(each.theme) }
+    }
+
+    if slip.kind == :unopened and not second_lines.has(slip.theme) {
+      second_lines[slip.theme] = slip.line
+    }
+  }
+
+  for slip in first.slips {
+    if slip.kind == :unopened and second_lines.get(slip.theme) is some(second_line) {
+      return SharedStrayTag { theme: slip.theme, first_line: slip.line, second_line }
+    }
+  }
+
+  none
+}
+
 // An editor may wrap the lines afresh once there are tags in them.
 fn unwrapped(gap: Gap) -> Gap {
   if gap == :line { :space } else { gap }
 }
 
 pub fn Response.new(name: Str, first: Reading, second: Reading) -> Response {
-  claim succeeds == is_same_text(first.words, second.words)
+  claim succeeds
+    == (is_same_text(first.words, second.words) and not share_a_stray_tag(first, second))
+  claim (fails Mismatch { .. }) == not is_same_text(first.words, second.words)
   claim if succeeds {
     result.name == name and result.first == first and result.second == second
   }
@@ -58,6 +88,7 @@ pub fn Response.new(name: Str, first: Reading, second: Reading) -> Response {
   }
 
   if second.words.size > first.words.size { fail Mismatch { position: first.words.size } }
+  if shared_stray_tag(first, second) is some(stray) { fail stray }
 
   Response { name, first, second }
 }
