@@ -130,9 +130,20 @@ spec fn Reading.has_unclosed(self, tags: [PlacedTag], opening: Int) -> Bool {
   }
 }
 
+// A closing tag that closes nothing can stop the report, so it must be there if a slip says so.
+spec fn is_founded(slip: Slip, tags: [PlacedTag]) -> Bool {
+  slip.kind != :unopened or any closing, tag in tags {
+    tag.side == :close
+      and tag.theme == slip.theme
+      and tag.line == slip.line
+      and every opening in 0..closing { not are_pair(tags, opening, closing) }
+  }
+}
+
 // Every mark comes from the reader's tags, and every tag makes a mark or gets a warning.
 spec fn Reading.follows(self, tags: [PlacedTag]) -> Bool {
   (every mark in @marks { comes_from(mark, tags) })
+    and (every slip in @slips { is_founded(slip, tags) })
     and every at in 0..tags.size { @has_closing(tags, at) and @has_unclosed(tags, at) }
 }
 
@@ -142,6 +153,7 @@ fn Reading.of(take all_words: List<Word>, tags: [PlacedTag]) -> Reading {
   partners = pairing.partners(tags)
   var reading = Reading { words: all_words }
   for at, tag in tags {
+    invariant every slip in reading.slips { is_founded(slip, tags) }
     invariant every done in 0..at { reading.has_closing(tags, done) }
 
     if tag.side == :open { continue }
@@ -154,6 +166,7 @@ fn Reading.of(take all_words: List<Word>, tags: [PlacedTag]) -> Reading {
 
   for at, tag in tags {
     invariant every mark in reading.marks { comes_from(mark, tags) }
+    invariant every slip in reading.slips { is_founded(slip, tags) }
     invariant every done in 0..tags.size { reading.has_closing(tags, done) }
     invariant every done in 0..at { reading.has_unclosed(tags, done) }
 
