@@ -208,6 +208,48 @@ test "a file is a response whatever its name, and even if it's empty" with scena
   })
 }
 
+const no_spaces = "\{parking>No spaces.<parking}\n"
+
+test "a backup isn't a second respondent" with scenarios {
+  with_copies(no_spaces, no_spaces, () => {
+    for reader in ["ana", "ben"] { write_file("{reader}/1.txt~", no_spaces) }
+    expect run_command("ana ben --show counts") == CommandResult {
+      stdout: """
+        # Respondents, out of 1
+
+        theme    ana  ben  both  either
+        parking    1    1     1       1
+
+        """,
+      stderr: """
+        themes: warning: ana: skipped 1 backup (first: 1.txt~)
+        themes: warning: ben: skipped 1 backup (first: 1.txt~)
+
+        """,
+    }
+  })
+}
+
+test "one reader may have a backup, and a name with no original is a response" with scenarios {
+  with_copies(no_spaces, no_spaces, () => {
+    write_file("ben/1.txt.bak", "\{shade>No spaces.<shade}\n")
+    for reader in ["ana", "ben"] {
+      write_file("{reader}/2.txt~", "\{parking>Permits cost too much.<parking}\n")
+    }
+
+    expect run_command("ana ben --show counts") == CommandResult {
+      stdout: """
+        # Respondents, out of 2
+
+        theme    ana  ben  both  either
+        parking    2    2     2       2
+
+        """,
+      stderr: "themes: warning: ben: skipped 1 backup (first: 1.txt.bak)\n",
+    }
+  })
+}
+
 test "a subfolder is refused, so that the responses in it aren't overlooked" with scenarios {
   with_folders(() => {
     for reader in ["ana", "ben"] { write_file("{reader}/late/3.txt", "No towers.") }
