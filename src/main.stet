@@ -45,13 +45,21 @@ spec fn was_read(folder: Path, name: Str, text: Str) -> Bool {
   any io.read_text(from, _) returned contents { from == file_in(folder, name) and contents == text }
 }
 
+spec fn is_backup(name: Str, listing: [Text]) -> Bool {
+  any other in listing {
+    name.bytes == other.bytes + "~".bytes or name.bytes == other.bytes + ".bak".bytes
+  }
+}
+
+spec fn is_response(name: Text, listing: [Text]) -> Bool {
+  listing.has(name) and not name.starts_with(".") and not is_backup(name, listing)
+}
+
 fn read_folder(reader: Str, path: Path) -> Folder {
-  // Only hidden names are skipped, and a file that can't be read stops the run.
+  // Only hidden names and backups are skipped, and a file that can't be read stops the run.
   claim if succeeds {
     any io.list_names(listed) returned listing {
-      listed == path and every name: Text {
-        result.files.has(name) == (listing.has(name) and not name.starts_with("."))
-      }
+      listed == path and every name: Text { result.files.has(name) == is_response(name, listing) }
     }
   }
 
