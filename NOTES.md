@@ -26,9 +26,7 @@ SPEC.md leaves these open. Each has the answer that the program follows today.
   only the readers' copies, so it can't notice a change that both of them made.
 - **What if the texts of one response don't match?** There's no report at all, since counts that
   lack a response could be published by mistake.
-- **Is a respondent a response?** Yes. Someone who sent two responses counts twice. So does a
-  response whose backup, such as `1.txt~`, is in both folders. Reading only `.txt` files would stop
-  that, but could overlook a response.
+- **Is a respondent a response?** Yes. Someone who sent two responses counts twice.
 
 ## Rules that must always hold
 1. A response counts once toward a theme, however often it raises that theme or its subthemes.
@@ -38,6 +36,7 @@ SPEC.md leaves these open. Each has the answer that the program follows today.
 5. A mark covers the words between its own two ends, however other marks overlap or cross it.
 6. No word goes missing: it's quoted under each theme that it was given, or else listed as unmarked.
 7. Every word that only one reader gave a theme is shown as a disagreement, and no other word is.
+8. Every name in either folder is one response, or is hidden, or is a backup.
 
 ## Other rules
 - Words end at spaces, and after a long dash or an ellipsis. Each Chinese or Japanese character is a
@@ -68,7 +67,11 @@ SPEC.md leaves these open. Each has the answer that the program follows today.
 - Agreement and kappa are rounded down, and are shown as `-` where they have no value.
 - Themes are printed with their case folded, so `Straße` is `strasse`. Themes and responses are
   sorted by their characters' codes, so 10.txt comes before 2.txt.
-- Names in a folder that begin with a dot are skipped. Anything else has to be a response, so a
-  subfolder is refused, as is a link that leads out of the folder.
+- Names in a folder that begin with a dot are hidden. They're skipped with no warning, and never
+  counted among the backups.
+- A backup's ending has to be exactly `~` or `.bak`. The name before it may be a backup too, as in
+  `1.txt.bak~`. The warning names the first backup in the order of the characters' codes.
+- Any name that isn't hidden or a backup has to be a response, so a subfolder is refused, as is a
+  link that leads out of the folder.
 - Readers are named after their folders. Giving the same folder twice is refused.
 - `--theme` refuses a theme that nobody marked, and doesn't change which passages are unmarked.

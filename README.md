@@ -27,6 +27,9 @@ mark opens with `{theme>` and closes with `<theme}`. Marks may overlap or cross:
 - If both copies have a closing tag of the same name that closes no mark, the respondent may have
   written it, so there's no report until it's removed or escaped. In one copy alone, it gets a
   warning.
+- A name is a backup if it's another name in the same folder followed by `~` or `.bak`. Backups are
+  skipped unread, and a report comes with one warning for each folder that had any. Without `2.txt`
+  beside it, `2.txt~` is a response.
 
 ## The report
 `--show` picks a section, and `--theme` a theme with its subthemes. Both can be repeated.

@@ -6,10 +6,16 @@ import ./reading { Reading }
 import ./response { Mismatch, Response, SharedStrayTag, is_same_text, share_a_stray_tag }
 import ./theme { Theme }
 
-// One reader's marked copies, by file name.
-pub data Folder { reader: Text, files: Map<Text, Text> }
+// One reader's marked copies, by file name, and the names of the backups that were skipped.
+pub data Folder { reader: Text, files: Map<Text, Text>, backups: List<Text> = [] }
 
-pub data Consultation { first_reader: Text, second_reader: Text, responses: List<Response> }
+pub data Consultation {
+  first_reader: Text,
+  second_reader: Text,
+  first_backups: List<Text>,
+  second_backups: List<Text>,
+  responses: List<Response>,
+}
 
 // Why the folders can't be compared, with a line for each response that's at fault.
 pub data Incomparable { problems: List<Text> }
@@ -132,7 +138,13 @@ pub fn Consultation.new(first: Folder, second: Folder) -> Consultation {
 
   if not problems.is_empty() { fail Incomparable { problems } }
 
-  Consultation { first_reader: first.reader, second_reader: second.reader, responses }
+  Consultation {
+    first_reader: first.reader,
+    second_reader: second.reader,
+    first_backups: first.backups,
+    second_backups: second.backups,
+    responses,
+  }
 }
 
 spec fn has_mark_of(response: Response, theme: Theme) -> Bool {
@@ -217,9 +229,18 @@ fn slip_warnings(reader: Str, name: Str, reading: Reading) -> List<Text> {
   })
 }
 
+fn backup_warning(reader: Str, backups: [Text]) -> List<Text> {
+  first = backups.first() else return []
+  ["{reader}: skipped {backups.size.with_noun("backup")} (first: {first})"]
+}
+
 pub fn Consultation.warnings(self) -> List<Text> {
-  @responses.flat_map(response => {
+  slips = @responses.flat_map(response => {
     slip_warnings(@first_reader, response.name, response.first)
       + slip_warnings(@second_reader, response.name, response.second)
   })
+
+  backup_warning(@first_reader, @first_backups)
+    + backup_warning(@second_reader, @second_backups)
+    + slips
 }

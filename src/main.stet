@@ -55,6 +55,10 @@ spec fn is_response(name: Text, listing: [Text]) -> Bool {
   listing.has(name) and not name.starts_with(".") and not is_backup(name, listing)
 }
 
+fn has_original(name: Str, names: Set<Text>) -> Bool {
+  (name.strip_suffix("~") else name.strip_suffix(".bak")) is some(original) and names.has(original)
+}
+
 fn read_folder(reader: Str, path: Path) -> Folder {
   // Only hidden names and backups are skipped, and a file that can't be read stops the run.
   claim if succeeds {
@@ -63,22 +67,40 @@ fn read_folder(reader: Str, path: Path) -> Folder {
     }
   }
 
+  claim if succeeds {
+    any io.list_names(listed) returned listing {
+      listed == path
+        and result.backups
+          == listing.filter(name => not name.starts_with(".") and is_backup(name, listing))
+    }
+  }
+
   claim if succeeds { io.read_text never failed }
   claim if succeeds {
     every name, text in result.files { was_read(path, name, text) }
   }
 
-  var files = Map<Text, Text>()
+  var files = Map<Text, Text>(), backups = List<Text>()
   names = io.list_names(path)
+  known = Set.of(names)
   for done, name in names {
     invariant every each: Text {
-      files.has(each) == (names[..done].has(each) and not each.starts_with("."))
+      files.has(each) == (names[..done].has(each) and is_response(each, names))
     }
 
-    if not name.starts_with(".") { files[name] = io.read_text(file_in(path, name)) }
+    invariant backups
+      == names[..done].filter(each => not each.starts_with(".") and is_backup(each, names))
+
+    if name.starts_with(".") { continue }
+
+    if has_original(name, known) {
+      backups.push(name)
+    } else {
+      files[name] = io.read_text(file_in(path, name))
+    }
   }
 
-  Folder { reader: printf.replace_control_chars(reader), files }
+  Folder { reader: printf.replace_control_chars(reader), files, backups }
 }
 
 fn read_consultation(options: Options) -> Consultation {
