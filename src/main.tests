@@ -138,6 +138,32 @@ test "a quotation keeps any generated characters" (drawn: List<Char>) with scena
   with_folders(() => { expect printed_quotation(text) == "> {text}\n" })
 }
 
+test "marks that touch but share no word are each credited to their own reader" with scenarios {
+  ana = "\{parking>Permits cost too much.<parking} The lot is always full.\n"
+  ben = "Permits cost too much. \{parking>The lot is always full.<parking}\n"
+  with_copies(ana, ben, () => {
+    expect run_command("ana ben --show counts --show quotes") == CommandResult {
+      stdout: """
+        # Respondents, out of 1
+
+        theme    ana  ben  both  either
+        parking    1    1     1       1
+
+        # Quotations
+
+        ## parking: 1 respondent
+
+        1.txt, line 1 (ana only)
+        > Permits cost too much.
+
+        1.txt, line 1 (ben only)
+        > The lot is always full.
+
+        """,
+    }
+  })
+}
+
 test "a slip is a warning, and the report goes on" with scenarios {
   with_folders(() => {
     write_file("ben/2.txt", `{shade>Plant oaks by the lot.`)

@@ -17,6 +17,11 @@ test "overlapping marks are quoted once" {
   expect quoted(`{p>a {p/x>b<p} c<p/x} d e`, `a b {p>c d<p} e`) == [("a b c d", :shared, false)]
 }
 
+test "marks that touch are one passage if a reader gave the theme to both sides" {
+  ana = `{p>No spaces.<p} {p>Not one.<p}`
+  expect quoted(ana, `{p>No spaces.<p} Not one.`) == [("No spaces. Not one.", :shared, false)]
+}
+
 test "an unclosed mark is quoted, and flagged" {
   expect quoted("a b\n\nc", "a \{p>b\n\nc") == [("b", :second, true)]
 }

@@ -30,6 +30,28 @@ test "quotations are listed under their theme and the themes above it" {
     """
 }
 
+test "each piece of a passage has its own line, credit and note of an unclosed mark" {
+  ana = "Sadly \{parking/cost>permits cost too much.<parking/cost}\n\nThe lot is full.\n"
+  ben = "\{parking>Sadly permits cost<parking} too much.\n\n\{parking>The lot is full.\n"
+  expect section_of(:quotes, [(ana, ben)]) == """
+    # Quotations
+
+    ## parking: 1 respondent
+
+    1.txt, line 1 (both readers, with different extents)
+    > Sadly permits cost too much.
+
+    1.txt, line 3 (ben only; unclosed mark)
+    > The lot is full.
+
+    ## parking/cost: 1 respondent
+
+    1.txt, line 1 (ana only)
+    > permits cost too much.
+
+    """
+}
+
 test "the agreement table has a dash where a figure has no value" {
   expect section_of(:agreement, [(`{p>a b<p} c {q>d`, `{p>a<p} b c d`)]) == """
     # Agreement, over 4 words
