@@ -208,8 +208,23 @@ fn agreement_row(responses: [Slots], theme: Topic) -> Text {
   "{theme.label} {both} {ana - both} {ben - both} {all.size - n} {percent} {kappa}\n"
 }
 
+// Whether the word at `at` is in the same quotation as the one before it.
+fn carries_on(all: [(State, State)], at: Int) -> Bool {
+  if not 0 < at < all.size { return false }
+
+  match all[at - 1..at + 1].map(pair => (pair.0 != :bare, pair.1 != :bare)) {
+    [(false, false), _] | [_, (false, false)] => false
+    [(true, false), (false, true)] | [(false, true), (true, false)] => false
+    else => true
+  }
+}
+
 fn quotation_note(all: [(State, State)], start: Int, end: Int) -> Text? {
-  if not is_whole_run(all.map(pair => pair != (:bare, :bare)), start, end) { return none }
+  if all[start] == (:bare, :bare) { return none }
+
+  for at in start..=end {
+    if carries_on(all, at) != (start < at < end) { return none }
+  }
 
   run = all[start..end]
   credit = match (run.count(pair => pair.0 != :bare), run.count(pair => pair.1 != :bare)) {

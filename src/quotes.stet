@@ -24,16 +24,32 @@ spec fn marked_all(reading: Reading, theme: Theme, span: Span) -> Bool {
   every at in span.start..span.end { is_marked(reading, theme, at) }
 }
 
+spec fn share_a_word(response: Response, theme: Theme, span: Span) -> Bool {
+  any at in span.start..span.end {
+    is_marked(response.first, theme, at) and is_marked(response.second, theme, at)
+  }
+}
+
 spec fn is_fair(credit: Credit, response: Response, theme: Theme, span: Span) -> Bool {
   (first, second) = (response.first, response.second)
   match credit {
     :first => marked_all(first, theme, span) and not marked_any(second, theme, span)
     :second => marked_all(second, theme, span) and not marked_any(first, theme, span)
     :both => marked_all(first, theme, span) and marked_all(second, theme, span)
-    :shared => marked_any(first, theme, span)
-      and marked_any(second, theme, span)
+    :shared => share_a_word(response, theme, span)
       and not (marked_all(first, theme, span) and marked_all(second, theme, span))
   }
+}
+
+spec fn marked_alone(reading: Reading, other: Reading, theme: Theme, at: Int) -> Bool {
+  is_marked(reading, theme, at) and not is_marked(other, theme, at)
+}
+
+// One reader alone gave the theme to the word before `at`, and the other alone to the word at it.
+spec fn changes_hands(response: Response, theme: Theme, at: Int) -> Bool {
+  (first, second) = (response.first, response.second)
+  (marked_alone(first, second, theme, at - 1) and marked_alone(second, first, theme, at))
+    or (marked_alone(second, first, theme, at - 1) and marked_alone(first, second, theme, at))
 }
 
 // Marks that overlap or touch make one passage, so that nobody is quoted twice under a theme.
@@ -43,7 +59,18 @@ pub fn find(response: Response, theme: Theme) -> List<Quotation> {
       == any quotation in result { quotation.span.has(at) }
   }
 
-  claim every at in 1..result.size { result[at - 1].span.end < result[at].span.start }
+  // No word is quoted twice, and a passage is cut just where it changes hands.
+  claim every at in 1..result.size {
+    (end, start) = (result[at - 1].span.end, result[at].span.start)
+    end < start or (end == start and changes_hands(response, theme, start))
+  }
+
+  claim every quotation in result {
+    every at in quotation.span.start + 1..quotation.span.end {
+      not changes_hands(response, theme, at)
+    }
+  }
+
   claim every quotation in result { quotation.span.end <= response.word_count() }
   claim every quotation in result { is_fair(quotation.credit, response, theme, quotation.span) }
   claim every quotation in result {

@@ -22,6 +22,31 @@ test "marks that touch are one passage if a reader gave the theme to both sides"
   expect quoted(ana, `{p>No spaces.<p} Not one.`) == [("No spaces. Not one.", :shared, false)]
 }
 
+type Marker = nobody | ana | ben | both
+
+fn copy_of(reader: Marker, markers: [Marker], theme: Str) -> Text {
+  markers
+    .map(who => if who == reader or who == :both { "\{{theme}>a<{theme}}" } else { "a" })
+    .join(" ")
+}
+
+// Generated responses seldom have marks that touch, so this tries every way to mark five words.
+test "a passage is cut just where it passes from one reader alone to the other" {
+  markers = List.filled_by(5, _ => each(Marker.all))
+  var expected = List<List<Marker>>()
+  for at, who in markers {
+    if who == :nobody { continue }
+
+    before = markers.get(at - 1) else :nobody
+    if (before, who) is (:nobody, _) | (:ana, :ben) | (:ben, :ana) { expected.push([]) }
+    expected[expected.size - 1].push(who)
+  }
+
+  found = find(marked(copy_of(:ana, markers, "p"), copy_of(:ben, markers, "p/x")), named("p"))
+  expect found.map(each => copy markers[each.span.start..each.span.end]) == expected
+  expect found.map(each => each.credit is :both | :shared) == expected.map(run => run.has(:both))
+}
+
 test "an unclosed mark is quoted, and flagged" {
   expect quoted("a b\n\nc", "a \{p>b\n\nc") == [("b", :second, true)]
 }
