@@ -11,8 +11,6 @@ SPEC.md leaves these open. Each has the answer that the program follows today.
   no warning. The alternative is that every mark ends with its paragraph.
 - **Which names are themes?** Any. A misspelled name, or one with an invisible character in it, gets
   a row of its own and splits the count. A list of the allowed themes would catch that too.
-- **Who marked a passage if the readers' marks touch but share no word?** It's one quotation, by
-  "both readers, with different extents". The alternative is two, each by one reader.
 - **Where do words end in Thai, Lao, Khmer or Burmese?** Only where they do in English, so a mark
   takes the whole phrase between two spaces. Finding their words would take a dictionary.
 - **What does it mean to leave an unclosed mark out of the agreement figures?** Its words are left
@@ -34,9 +32,13 @@ SPEC.md leaves these open. Each has the answer that the program follows today.
 3. An unclosed mark ends with its paragraph, and counts as neither agreement nor disagreement.
 4. The readers are only compared on the same text, and no response is silently left out.
 5. A mark covers the words between its own two ends, however other marks overlap or cross it.
-6. No word goes missing: it's quoted under each theme that it was given, or else listed as unmarked.
+6. No word goes missing: it's quoted exactly once under each theme that it was given, or else listed
+   as unmarked.
 7. Every word that only one reader gave a theme is shown as a disagreement, and no other word is.
 8. Every name in either folder is one response, or is hidden, or is a backup.
+9. A quotation is credited to both readers only if both gave its theme to one of the same words.
+10. A passage is cut between two neighbouring words just where one reader alone gave its theme to the
+    first, and the other alone gave it to the second.
 
 ## Other rules
 - Words end at spaces, and after a long dash or an ellipsis. Each Chinese or Japanese character is a
@@ -61,7 +63,8 @@ SPEC.md leaves these open. Each has the answer that the program follows today.
   so it doesn't end a paragraph, and a tag on the line between two paragraphs joins them.
 - A quotation shows any run of spaces as one space. It keeps paragraph breaks, and the line breaks
   that both copies have.
-- Marks of one theme that overlap or touch are quoted as one passage.
+- Apart from rule 10's cuts, marks of one theme that overlap or touch are quoted as one passage, even
+  across a paragraph break. Subthemes and unclosed marks count in deciding where a cut falls.
 - On a terminal, control characters and direction marks in a quotation are shown as U+FFFD. A file
   or a pipe gets them unchanged.
 - Agreement and kappa are rounded down, and are shown as `-` where they have no value.

@@ -38,7 +38,7 @@ mark opens with `{theme>` and closes with `<theme}`. Marks may overlap or cross:
 |-|-|
 | `counts` | How many responses raise each theme, according to each reader, both and either. |
 | `agreement` | How many words both readers or only one gave each theme, and how many were left out because of an unclosed mark. `agreement` is the share of the marked words that both marked. `kappa` is Cohen's kappa over all the words that weren't left out. |
-| `quotes` | The passages that either reader gave each theme, and who marked them. |
+| `quotes` | The passages that either reader gave each theme, and who marked them. A passage is cut in two where one word has the theme from one reader alone and the next word from the other alone, so "both readers" always share a word of it. |
 | `disagreements` | The passages that only one reader gave a theme, in the order of the text. |
 | `unmarked` | The passages that neither reader gave any theme. |
 

@@ -5,7 +5,9 @@ import ./response { Response }
 import ./spans { Span }
 import ./theme { Theme }
 
-// Who marked a passage. It's `shared` if both did, but not the same words of it.
+part proofs/quotes
+
+// Who marked a passage. It's `shared` if they have some of its words in common, but not all.
 pub type Credit = first | second | both | shared
 
 pub data Quotation { span: Span, credit: Credit, has_unclosed_mark: Bool }
@@ -14,6 +16,14 @@ fn credit_for(first: [Cover], second: [Cover]) -> Credit {
   if second.all(cover => cover == :unmarked) { return :first }
   if first.all(cover => cover == :unmarked) { return :second }
   if first.has(:unmarked) or second.has(:unmarked) { :shared } else { :both }
+}
+
+// Whether one reader's marks end just before `at`, and the other's begin there.
+fn hands_over(from: [Cover], to: [Cover], at: Int) -> Bool {
+  from[at - 1] != :unmarked
+    and from[at] == :unmarked
+    and to[at - 1] == :unmarked
+    and to[at] != :unmarked
 }
 
 spec fn marked_any(reading: Reading, theme: Theme, span: Span) -> Bool {
@@ -52,7 +62,8 @@ spec fn changes_hands(response: Response, theme: Theme, at: Int) -> Bool {
     or (marked_alone(second, first, theme, at - 1) and marked_alone(first, second, theme, at))
 }
 
-// Marks that overlap or touch make one passage, so that nobody is quoted twice under a theme.
+// Marks that overlap or touch make one passage, so that nobody is quoted twice under a theme. It's
+// cut where it changes hands, so that a reader isn't credited for merely marking the next word.
 pub fn find(response: Response, theme: Theme) -> List<Quotation> {
   claim every at in 0..response.word_count() {
     (is_marked(response.first, theme, at) or is_marked(response.second, theme, at))
@@ -82,7 +93,16 @@ pub fn find(response: Response, theme: Theme) -> List<Quotation> {
   first = coverage.of_theme(response.first, theme)
   second = coverage.of_theme(response.second, theme)
   by_either = List.filled_by(first.size, at => first[at] != :unmarked or second[at] != :unmarked)
-  spans.runs(by_either).map(span => {
+  cuts = List.filled_by(first.size, at => {
+    at > 0 and (hands_over(first, second, at) or hands_over(second, first, at))
+  })
+
+  passages = spans.runs(by_either, cuts)
+  prove every span in passages { is_shared_or_one_readers(response, theme, span) } by {
+    uncut_passage(response, theme, span)
+  }
+
+  passages.map(span => {
     ours = first[span.start..span.end]
     theirs = second[span.start..span.end]
     Quotation {
