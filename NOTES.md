@@ -1,30 +1,7 @@
 # Notes
 
 ## Open questions
-SPEC.md leaves these open. Each has the answer that the program follows today.
-
-- **What ends a paragraph?** A blank line, and not a single line break. So in a response with one
-  line for each paragraph, as a web form may save it, an unclosed mark runs to the end of the
-  response. Ending it with its line would instead cut it short in text that's wrapped.
-- **May a mark be closed in a later paragraph?** Yes. A mark is unclosed only if nothing in its
-  response closes it. So a forgotten closing tag and a stray one further on make one long mark, with
-  no warning. The alternative is that every mark ends with its paragraph.
-- **Which names are themes?** Any. A misspelled name, or one with an invisible character in it, gets
-  a row of its own and splits the count. A list of the allowed themes would catch that too.
-- **Where do words end in Thai, Lao, Khmer or Burmese?** Only where they do in English, so a mark
-  takes the whole phrase between two spaces. Finding their words would take a dictionary.
-- **What does it mean to leave an unclosed mark out of the agreement figures?** Its words are left
-  out for both readers, for its theme and the themes above it. Dropping just the mark would turn the
-  other reader's matching mark into a disagreement. Words that the same reader also gave that theme
-  with a closed mark still count.
-- **Does an unclosed mark count anywhere else?** Yes. It's quoted, its response counts toward the
-  theme, and its words aren't listed as unmarked.
-- **How closely must the two texts match?** In every word, with its case and punctuation, and in
-  every paragraph break. The amount of space and the wrapping of lines may differ. The program sees
-  only the readers' copies, so it can't notice a change that both of them made.
-- **What if the texts of one response don't match?** There's no report at all, since counts that
-  lack a response could be published by mistake.
-- **Is a respondent a response?** Yes. Someone who sent two responses counts twice.
+None.
 
 ## Rules that must always hold
 1. A response counts once toward a theme, however often it raises that theme or its subthemes.
@@ -41,6 +18,25 @@ SPEC.md leaves these open. Each has the answer that the program follows today.
     first, and the other alone gave it to the second.
 
 ## Other rules
+- Only a blank line ends a paragraph, and a single line break doesn't.
+- A mark may close in a later paragraph, with no warning. It's unclosed only if nothing in its
+  response closes it.
+- An unclosed mark's words are left out of the agreement figures for both readers, for its theme and
+  the themes above it. Words that the same reader also gave that theme with a closed mark still count.
+- An unclosed mark is quoted, its response counts toward the theme, and its words aren't listed as
+  unmarked.
+- A respondent's text that looks like a tag is taken for one unless the readers escape it, and is
+  then no part of the words that rule 2 protects.
+- Any name is a theme. A misspelled one, or one with an invisible character in it, gets a row of its
+  own and splits the count.
+- The two texts have to match in every word, with its case and punctuation, and in every paragraph
+  break. The amount of space and the wrapping of lines may differ. The program sees only the readers'
+  copies, so it can't notice a change that both of them made.
+- If any response is at fault there's no report at all, since counts that lack a response could be
+  published by mistake.
+- Each response is a respondent, so someone who sent two counts twice.
+- In Thai, Lao, Khmer and Burmese, words end only where they do in English, so a mark takes the whole
+  phrase between two spaces.
 - Words end at spaces, and after a long dash or an ellipsis. Each Chinese or Japanese character is a
   word, and so is a symbol that stands alone, such as a bullet.
 - Where a word ends without a space, it keeps only the closing punctuation that follows. A sign or an

@@ -31,6 +31,22 @@ mark opens with `{theme>` and closes with `<theme}`. Marks may overlap or cross:
   skipped unread, and a report comes with one warning for each folder that had any. Without `2.txt`
   beside it, `2.txt~` is a response.
 
+## Limits
+- **Only a blank line ends a paragraph.** In a response with one line for each paragraph, an unclosed
+  mark runs to the end of the response. Close the mark that the warning names, or put blank lines
+  between the paragraphs in both copies.
+- **A mark may close in a later paragraph,** so a forgotten closing tag and a stray later one make one
+  long mark, with no warning. Look in the quotations and disagreements for passages that run on, and
+  then add the missing tag and remove the stray one.
+- **A respondent's text that looks like an opening tag,** as in `{if width>2m}`, is taken for an
+  unclosed mark unless it's escaped, and `{if width>` is missing from quotations. Read each warning
+  of an unclosed mark, and if the respondent wrote it, make it `{\if width>2m}` in both copies.
+- **A misspelled theme gets a row of its own,** which splits the count. Agree on the names first,
+  look down the `counts` table for any others, and correct those tags.
+- **Thai and similar scripts are marked a phrase at a time.** They have no spaces between words, so a
+  mark takes the whole phrase between two spaces, and agreement counts that as one word. Put tags
+  around whole phrases, and shorten a quotation by hand if you need less of it.
+
 ## The report
 `--show` picks a section, and `--theme` a theme with its subthemes. Both can be repeated.
 

@@ -29,6 +29,15 @@ test "an unclosed mark ends with its paragraph" {
   expect slips_of("a\n\n\{x>b c") == ["3 unclosed x"]
 }
 
+test "text that looks like an opening tag is an unclosed mark, unless it's escaped" {
+  expect marks_of(`only {if width>2m} here`) == [`if width?: 2m} here`]
+  expect marks_of(`{x>only {\if width>2m} here<x}`) == [`x: only {if width>2m} here`]
+}
+
+test "a mark in Thai takes the whole phrase" {
+  expect marks_of(`ฉัน{x>ต้องการ<x}ที่จอดรถ ขอบคุณ`) == ["x: ฉันต้องการที่จอดรถ"]
+}
+
 test "an unclosed mark at the end of a paragraph doesn't take the next one" {
   text = each("a \{x>\n\nb", "\{x>\n\nb", "a\{x>.", "\{x>")
   expect marks_of(text).is_empty()
