@@ -66,11 +66,14 @@ couldn't be written. A closed pipe, as with `| head`, gives 141.
 ## What's proved and what's tested
 These are proved for every input, apart from the parts that they call only tested.
 
-- **No response is left out.** Every name in either folder that doesn't begin with a dot becomes
-  exactly one response, made from the text that was read under that name. Two copies are accepted
-  exactly when they have the same words and paragraph breaks, and spaces in the same places, where a
-  line break counts as a space. If any copy is missing or differs, the folders are refused and each
-  such response is named. The rest of the message is only tested.
+- **No response is left out, and no backup is counted.** Every name in either folder that isn't a
+  backup and doesn't begin with a dot becomes exactly one response, made from the text that was read
+  under that name. No other name does. That backups aren't read, and their warning, are only tested.
+- **Just the responses at fault are refused.** Two copies are accepted exactly when they have the
+  same words and paragraph breaks, spaces in the same places, where a line break counts as a space,
+  and no name for which both have a closing tag that closes no mark. If any copy is missing or isn't
+  accepted, the folders are refused and each such response is named. The rest of the message, with
+  its tag and line numbers, is only tested.
 - **Quotations are exact.** A copy's words spell out its whole file, less the tags, the backslash
   of each escape and any lines with nothing visible, and with only the spacing tidied. Each space
   or break ends a word. A quotation is an unbroken stretch of that text, in both readers' files,
@@ -80,9 +83,9 @@ These are proved for every input, apart from the parts that they call only teste
   the reader's tags do. Stet's library is trusted to split text at line endings and spaces.
 - **A mark runs between its own two tags.** A closing tag closes the latest open mark of its theme,
   whatever other themes cross it. Every mark comes from the reader's tags, and every tag makes a
-  mark or is noted for a warning. A mark is unclosed just if nothing closes it, and then it ends
-  where its paragraph does. Finding a tag's place among the words is only tested, and that includes
-  whether a mark has any words to hold.
+  mark or is noted for a warning. A closing tag is noted as closing no mark just if it closes none. A
+  mark is unclosed just if nothing closes it, and then it ends where its paragraph does. Finding a
+  tag's place among the words is only tested, and that includes whether a mark has any words to hold.
 - **A response counts once.** It adds one to a theme's count if it has any mark of that theme or its
   subthemes, and otherwise nothing. A subtheme's `either` count is never above its theme's.
 - **The agreement figures leave unclosed marks out.** If only unclosed marks of a reader's give a
@@ -90,9 +93,13 @@ These are proved for every input, apart from the parts that they call only teste
   number of words of its kind, and together they count every word once. The percentage and kappa
   follow their formulas, rounded down, so one disagreement rules out 100% and 1.00.
 - **No word goes missing.** The themes are exactly those that were marked and those above them, each
-  once. A theme's passages hold exactly the words that either reader gave it, each once, and say
-  rightly who marked them and whether an unclosed mark was relied on. The unmarked passages hold
-  exactly the words outside every mark. The order of themes and responses is only tested.
+  once. A theme's passages hold exactly the words that either reader gave it, each once. The
+  unmarked passages hold exactly the words outside every mark. The order of themes and responses is
+  only tested.
+- **Credit is fair.** Each passage says rightly who marked it and whether an unclosed mark was relied
+  on. It's credited to both readers only if both gave its theme to at least one of the same words.
+  It's cut between two neighbouring words just where one reader alone gave the theme to the first,
+  and the other alone to the second.
 - **Disagreements are complete and real.** Every word that only one reader gave a theme, unless it's
   left out as above, is in a passage that names that theme and that reader. No other word is. That a
   passage comes once and in one piece is only tested.
@@ -105,11 +112,14 @@ only tested:
 - src/keystrokes.tests compares words, marks and warnings with an independent model. Its files are
   generated a character at a time, and it also tries a mark at every place in short texts. It
   checks that other line endings and invisible characters on blank lines change nothing.
-- src/quotes.tests puts each of Unicode's symbols and brackets at the ends of a marked passage.
+- src/quotes.tests puts each of Unicode's symbols and brackets at the ends of a marked passage, and
+  tries every way for two readers to mark five words.
+- src/consultation.tests generates respondents' text that looks like closing tags, and checks that
+  it's quoted whole or refused.
 - src/model.tests compares whole reports with another, on responses that each reader has spaced,
   wrapped and tagged differently.
-- src/main.tests runs the command on simulated folders, and test/ runs the built program, on up to a
-  million words.
+- src/main.tests runs the command on simulated folders, some with generated names of backups, and
+  test/ runs the built program, on up to a million words.
 
 Indexes and arithmetic that aren't proved safe are checked at run time, and no proof says that a run
 finishes. The program can read only the two folders that it's given, and writes no files.
