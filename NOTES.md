@@ -9,13 +9,18 @@ None.
 3. An unclosed mark ends with its paragraph, and counts as neither agreement nor disagreement.
 4. The readers are only compared on the same text, and no response is silently left out.
 5. A mark covers the words between its own two ends, however other marks overlap or cross it.
-6. No word goes missing: it's quoted exactly once under each theme that it was given, or else listed
-   as unmarked.
+6. No word goes missing: it's quoted exactly once under each theme that it was given and that isn't
+   answered no for its response. If there's none, it's listed as unmarked.
 7. Every word that only one reader gave a theme is shown as a disagreement, and no other word is.
 8. Every name in either folder is one response, or is hidden, or is a backup.
 9. A quotation is credited to both readers only if both gave its theme to one of the same words.
 10. A passage is cut between two neighbouring words just where one reader alone gave its theme to the
     first, and the other alone gave it to the second.
+11. A response adds one to a theme's final count just if both readers counted it or its question is
+    answered yes. So a subtheme's final count is never above its theme's, and no decision overrules
+    what both readers agree on.
+12. Answering every `?` of the full list, without contradiction, leaves no question open. Unedited,
+    the list decides nothing.
 
 ## Other rules
 - Only a blank line ends a paragraph, and a single line break doesn't.
@@ -24,7 +29,7 @@ None.
 - An unclosed mark's words are left out of the agreement figures for both readers, for its theme and
   the themes above it. Words that the same reader also gave that theme with a closed mark still count.
 - An unclosed mark is quoted, its response counts toward the theme, and its words aren't listed as
-  unmarked.
+  unmarked. An answer of no undoes that as it does for a closed mark.
 - A respondent's text that looks like a tag is taken for one unless the readers escape it, and is
   then no part of the words that rule 2 protects.
 - Any name is a theme. A misspelled one, or one with an invisible character in it, gets a row of its
@@ -74,3 +79,12 @@ None.
   link that leads out of the folder.
 - Readers are named after their folders. Giving the same folder twice is refused.
 - `--theme` refuses a theme that nobody marked, and doesn't change which passages are unmarked.
+- In the decisions, a line may be indented, even one that's skipped. Spaces just inside the braces
+  don't matter either. A theme that's blank or holds any of `{}<>` makes its line malformed.
+- An ignored line answers nothing above or below its theme, and contradicts nothing.
+- Lines at fault are named in the order of the file, once each. A contradiction also points to one
+  line on its other side. The warnings of ignored lines come only with a report, after the folders'.
+- Faults in the decisions come before a `--theme` that nobody marked.
+- A `?` line gives a file's exact name. But a line break in the name, or a space at either end, is
+  shown as U+FFFD, so that an answer is refused and isn't taken for another response's. Rule 12's
+  first half holds for such a response once it's renamed.
