@@ -6,7 +6,7 @@ import ./theme { Theme }
 // The numbers of responses in which each reader, both, or at least one of them found a theme.
 pub data Counts { first: Int, second: Int, both: Int, either: Int }
 
-fn raises(reading: Reading, theme: Theme) -> Bool {
+pub fn raises(reading: Reading, theme: Theme) -> Bool {
   reading.marks.any(mark => theme.includes(mark.theme))
 }
 

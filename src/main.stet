@@ -164,7 +164,7 @@ fn run(options: Options) {
   themes = choose_themes(consultation.themes(), options.theme)
   for warning in consultation.warnings() { tell("warning: {warning}") }
 
-  sections = Section.all.filter(section => options.show.is_empty() or options.show.has(section))
+  sections = report.choose_sections(options.show)
   print_report(report.write(consultation, themes, sections)) catch e {
     fail Failure { exit_code: exit_output_lost, messages: ["the report is incomplete: {e.text()}"] }
   }

@@ -395,3 +395,63 @@ test "a reader that goes away ends the tool with 141" with scenarios {
     expect process.wait_for_exit(1m) == 141
   })
 }
+
+// Takes each response's name, and then Ana's and Ben's copy of it.
+fn with_responses(responses: [(Str, Str, Str)], scene: fn()) {
+  scenarios.run(main, autostart: false, scene: () => {
+    for (name, first, second) in responses {
+      write_file("ana/{name}", first)
+      write_file("ben/{name}", second)
+    }
+
+    scene()
+  })
+}
+
+test "questions are listed with their quotations, and what the other reader marked" with scenarios {
+  responses = [
+    (
+      "1.txt",
+      "\{parking/cost>Permits cost too much.<parking/cost} Thank you.\n\n\{parking>The lot is full.<parking}\n",
+      "Permits cost too much. Thank you.\n\n\{traffic>The \{shade/trees>lot<traffic} is<shade/trees} \{traffic>full.<traffic}\n",
+    ),
+    ("2.txt", `{shade>Keep the oaks.<shade}`, `Keep {shade>the oaks.<shade}`),
+    (
+      "late reply.txt",
+      "The bus stop is an oven.\n\nWhen does the library reopen?\n",
+      "\{shade>The bus stop is an oven.\n\nWhen does the library reopen?\n",
+    ),
+  ]
+  with_responses(responses, () => {
+    expect run_command("ana ben --show questions --theme parking --theme shade").stdout == """
+      # Questions: 5 open
+
+      ? \{parking} 1.txt
+      # 1.txt, line 1 (ana only)
+      > Permits cost too much.
+      # 1.txt, line 3 (ana only)
+      > The lot is full.
+      # ben marked here: shade/trees, traffic
+
+      ? \{parking/cost} 1.txt
+      # 1.txt, line 1 (ana only)
+      > Permits cost too much.
+
+      ? \{shade} 1.txt
+      # 1.txt, line 3 (ben only)
+      > lot is
+      # ana marked here: parking
+
+      ? \{shade/trees} 1.txt
+      # 1.txt, line 3 (ben only)
+      > lot is
+      # ana marked here: parking
+
+      ? \{shade} late reply.txt
+      # late reply.txt, line 1 (ben only; unclosed mark)
+      > The bus stop is an oven.
+
+      """
+    expect not run_command("ana ben").stdout.contains("# Questions")
+  })
+}

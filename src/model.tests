@@ -325,6 +325,6 @@ test "just the responses whose copies share a stray tag are refused" (responses:
 test "the whole report matches the model" (drawn: Responses) {
   responses = drawn.map(mended)
   consultation = typed_and_read(responses)
-  actual = report.write(consultation, consultation.themes(), report.Section.all)
+  actual = report.write(consultation, consultation.themes(), report.choose_sections([]))
   expect without_layout(actual) == without_layout(expected_report(responses))
 }

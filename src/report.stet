@@ -6,12 +6,22 @@ import ./consultation { Consultation }
 import ./counts
 import ./coverage
 import ./disagreements { Disagreement }
+import ./questions
 import ./quotes { Quotation }
 import ./response { Response }
 import ./spans { Span }
 import ./theme { Theme }
 
-pub type Section = counts | agreement | quotes | disagreements | unmarked
+pub type Section = counts | agreement | quotes | disagreements | unmarked | questions
+
+// The questions are printed only when they're asked for.
+pub fn choose_sections(asked: [Section]) -> List<Section> {
+  Section.all.filter(section => if asked.is_empty() {
+    section != :questions
+  } else {
+    asked.has(section)
+  })
+}
 
 const nothing_found = "None.\n"
 
@@ -158,6 +168,39 @@ fn unmarked_section(consultation: Consultation) -> Text {
   "# Unmarked passages\n\n" + paragraphs(blocks)
 }
 
+// Each line begins with ?, # or >, so that the list decides nothing until it's edited.
+fn question(consultation: Consultation, response: Response, theme: Theme) -> Text {
+  var text = "? \{{theme}} {printf.replace_control_chars(response.name)}\n"
+  for quotation in quotes.find(response, theme) {
+    note = quotation_note(consultation, quotation)
+    text.add("# {passage(consultation, response, quotation.span, note)}")
+    (other, themes) = if quotation.credit == :first {
+      (consultation.second_reader, questions.marked_here(response.second, quotation.span))
+    } else {
+      (consultation.first_reader, questions.marked_here(response.first, quotation.span))
+    }
+
+    if not themes.is_empty() {
+      text.add("# {other} marked here: {themes.map(Theme.text).join(", ")}\n")
+    }
+  }
+
+  text
+}
+
+fn questions_section(consultation: Consultation, themes: [Theme]) -> Text {
+  var blocks = List<Text>()
+  for response in consultation.responses {
+    for theme in themes {
+      if questions.is_question(response, theme) {
+        blocks.push("\n" + question(consultation, response, theme))
+      }
+    }
+  }
+
+  "# Questions: {blocks.size} open\n" + blocks.join("")
+}
+
 pub fn write(consultation: Consultation, themes: [Theme], sections: [Section]) -> Text {
   paragraphs(sections.map(section => match section {
     :counts => counts_section(consultation, themes)
@@ -165,5 +208,6 @@ pub fn write(consultation: Consultation, themes: [Theme], sections: [Section]) -
     :quotes => quotes_section(consultation, themes)
     :disagreements => disagreements_section(consultation, themes)
     :unmarked => unmarked_section(consultation)
+    :questions => questions_section(consultation, themes)
   }))
 }

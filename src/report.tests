@@ -90,5 +90,6 @@ test "a response that nobody marked at all stands out" {
 }
 
 test "a section with nothing in it says so" {
-  expect section_of(each(Section.all), []).ends_with("\n\nNone.\n")
+  expect section_of(each(choose_sections([])), []).ends_with("\n\nNone.\n")
+  expect section_of(:questions, []) == "# Questions: 0 open\n"
 }
