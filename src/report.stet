@@ -5,6 +5,7 @@ import ./agreement
 import ./consultation { Consultation }
 import ./counts
 import ./coverage
+import ./decisions
 import ./disagreements { Disagreement }
 import ./questions
 import ./quotes { Quotation }
@@ -170,7 +171,7 @@ fn unmarked_section(consultation: Consultation) -> Text {
 
 // Each line begins with ?, # or >, so that the list decides nothing until it's edited.
 fn question(consultation: Consultation, response: Response, theme: Theme) -> Text {
-  var text = "? \{{theme}} {printf.replace_control_chars(response.name)}\n"
+  var text = decisions.question_line(theme, response.name)
   for quotation in quotes.find(response, theme) {
     note = quotation_note(consultation, quotation)
     text.add("# {passage(consultation, response, quotation.span, note)}")

@@ -13,7 +13,7 @@ pub data Tag { side: Side, theme: Theme, offset: Size }
 
 pub data StrippedLine { text: Text, tags: List<Tag> }
 
-const delimiters = ascii_set(`{}<>`)
+pub const delimiters = ascii_set(`{}<>`)
 
 // Something shaped like a tag, which takes up `size` bytes. If it's escaped, as in `{\parking>`,
 // it's part of the respondent's text.
