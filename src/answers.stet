@@ -99,3 +99,43 @@ pub fn Answers.outcome(self, response: Response, theme: Theme) -> Outcome {
   if @yes_line(response.name, theme) is not none { return :yes }
   if @no_line(response.name, theme) is not none { :no } else { :open }
 }
+
+// The number to publish for a theme, and how many of its questions are still open.
+pub data Standing { final: Int, open: Int }
+
+pub fn Answers.standing(self, responses: [Response], theme: Theme) -> Standing {
+  claim result.final == responses.count(each => @outcome_of(each, theme) is :both | :yes)
+  claim result.open == responses.count(each => @outcome_of(each, theme) == :open)
+
+  var standing = Standing { final: 0, open: 0 }
+  for response in responses {
+    match @outcome(response, theme) {
+      :both | :yes => standing.final += 1
+      :open => standing.open += 1
+      :neither | :no => {}
+    }
+  }
+
+  standing
+}
+
+// No decision overrules what both readers agree on, whether they counted a response or didn't.
+pub proof fn final_is_between_both_and_either(
+  answers: Answers,
+  responses: [Response],
+  theme: Theme,
+) {
+  claim counts.count(responses, theme).both <= answers.standing(responses, theme).final
+  claim answers.standing(responses, theme).final + answers.standing(responses, theme).open
+    <= counts.count(responses, theme).either
+}
+
+pub proof fn subtheme_never_ends_above_its_theme(
+  answers: Answers,
+  responses: [Response],
+  theme: Theme,
+  sub: Theme,
+) {
+  require theme.includes(sub)
+  claim answers.standing(responses, sub).final <= answers.standing(responses, theme).final
+}

@@ -1,12 +1,17 @@
 // themes FIRST SECOND
 //
-// Reads the two readers' folders and prints the report. No other module touches the outside world.
+// Reads the two readers' folders and any decisions, and prints the report. No other module touches
+// the outside world.
 import cli
 import io
 import printf
 import system
+import ./answers { Answers }
 import ./consultation { Consultation, Folder, Incomparable }
+import ./decisions
 import ./report { Section }
+import ./response { Response }
+import ./settlement { Remark }
 import ./theme { Theme }
 
 // Gathers and compares the themes that two readers marked in the same responses. FIRST and SECOND
@@ -15,12 +20,17 @@ import ./theme { Theme }
 data Options {
   first: cli.File,
   second: cli.File,
-  show: List<Section>,  // print only this section
-  theme: List<Text>,    // print only this theme and its subthemes
+  show: List<Section>,   // print only this section
+  theme: List<Text>,     // print only this theme and its subthemes
+  decisions: cli.File?,  // give final counts from this list of questions, answered yes or no
 }
 
 Options is cli.Cli {
-  first as "FIRST", second as "SECOND", show as "--show", theme as "--theme NAME"
+  first as "FIRST",
+  second as "SECOND",
+  show as "--show",
+  theme as "--theme NAME",
+  decisions as "--decisions FILE"
 }
 
 const exit_incomparable: u8 = 1
@@ -104,6 +114,8 @@ fn read_folder(reader: Str, path: Path) -> Folder {
 }
 
 fn read_consultation(options: Options) -> Consultation {
+  claim if succeeds { result.responses.all_distinct(response => response.name) }
+
   // A folder would agree with itself perfectly.
   if io.is_same_file(options.first.path(), options.second.path()) {
     fail Failure { exit_code: exit_bad_input, messages: ["FIRST and SECOND are the same folder"] }
@@ -111,6 +123,26 @@ fn read_consultation(options: Options) -> Consultation {
 
   (first, second) = reader_names(options.first.text(), options.second.text())
   Consultation(read_folder(first, options.first.path()), read_folder(second, options.second.path()))
+}
+
+fn located(file: cli.File, remarks: [Remark]) -> List<Text> {
+  remarks.map(remark => "{file.text()}:{remark.line}: {remark.text}")
+}
+
+// Returns the answers, if there's a file, and a warning for each line that was ignored.
+fn read_decisions(given: cli.File?, responses: [Response]) -> (Answers?, List<Text>) {
+  proved require responses.all_distinct(response => response.name)
+
+  file = given else return (none, [])
+  text = io.read_text(file.path()) catch e {
+    fail Failure { exit_code: exit_bad_input, messages: [e.unquoted()] }
+  }
+
+  settled = settlement.settle(responses, decisions.parse(text)) catch e {
+    fail Failure { exit_code: exit_bad_input, messages: located(file, e.faults) }
+  }
+
+  (settled.answers, located(file, settled.warnings))
 }
 
 spec fn is_asked_for(theme: Theme, names: [Text]) -> Bool {
@@ -161,11 +193,12 @@ fn run(options: Options) {
     }
   }
 
+  (answers, ignored) = read_decisions(options.decisions, consultation.responses)
   themes = choose_themes(consultation.themes(), options.theme)
-  for warning in consultation.warnings() { tell("warning: {warning}") }
+  for warning in consultation.warnings() + ignored { tell("warning: {warning}") }
 
   sections = report.choose_sections(options.show)
-  print_report(report.write(consultation, themes, sections)) catch e {
+  print_report(report.write(consultation, themes, sections, answers)) catch e {
     fail Failure { exit_code: exit_output_lost, messages: ["the report is incomplete: {e.text()}"] }
   }
 }

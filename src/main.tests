@@ -455,3 +455,126 @@ test "questions are listed with their quotations, and what the other reader mark
     expect not run_command("ana ben").stdout.contains("# Questions")
   })
 }
+
+fn decide(text: Str, options: Str = "") -> CommandResult {
+  write_file("decisions.txt", text)
+  run_command("ana ben --decisions decisions.txt {options}")
+}
+
+const permits = "Permits cost too much."
+const permits_marked = `{parking/cost>Permits cost too much.<parking/cost}`
+
+test "a yes answers upward and a no downward, and the open questions come last" with scenarios {
+  names = ["1.txt", "2.txt", "3.txt", "4.txt"]
+  text = """
+    yes \{parking/cost} 1.txt
+    no \{parking} 2.txt
+    yes \{parking} 3.txt
+    no \{parking/cost} 4.txt
+    """
+  with_responses(names.map(name => (name, permits_marked, permits)), () => {
+    expect decide(text, "--show questions --show counts") == CommandResult {
+      stdout: """
+        # Respondents, out of 4
+
+        theme         ana  ben  both  either  final  open
+        parking         4    0     0       4      2     1
+        parking/cost    4    0     0       4      1     1
+
+        # Questions: 2 open
+
+        ? \{parking/cost} 3.txt
+        # 3.txt, line 1 (ana only)
+        > Permits cost too much.
+
+        ? \{parking} 4.txt
+        # 4.txt, line 1 (ana only)
+        > Permits cost too much.
+
+        """,
+    }
+  })
+}
+
+test "a line that names no question is ignored, with a warning" with scenarios {
+  responses = [
+    ("1.txt", `{parking>The lot is full.<parking}`, `{parking>The lot is full.<parking}`),
+    ("2.txt", permits_marked, `{parking>Permits cost too much.<parking}`),
+    ("late reply.txt", `{street trees>Keep the oaks.<street trees}`, "Keep the oaks."),
+  ]
+  text = "\u{feff}# Met on Tuesday\r\n  YES  \{Street Trees}  late reply.txt \r\n"
+    + "yes \{street trees} late reply.txt\r\n\r\n"
+    + "no \{parking} 2.txt\r\nyes \{street trees} 1.txt\r\n"
+  warnings = """
+    themes: warning: decisions.txt:5: \{parking} 2.txt isn't a question, so the line is ignored
+    themes: warning: decisions.txt:6: \{street trees} 1.txt isn't a question, so the line is ignored
+
+    """
+  with_responses(responses, () => {
+    expect decide(text, "--show counts") == CommandResult {
+      stdout: """
+        # Respondents, out of 3
+
+        theme         ana  ben  both  either  final  open
+        parking         2    2     2       2      2     0
+        parking/cost    1    0     0       1      0     1
+        street trees    1    0     0       1      1     0
+
+        """,
+      stderr: warnings,
+    }
+
+    expect decide(text, "--theme parking/cost").stderr == warnings
+  })
+}
+
+test "a contradiction stops the report, whichever theme is asked for" with scenarios {
+  oaks = `{shade>Keep the oaks.<shade}`
+  with_responses([("1.txt", permits_marked, permits), ("2.txt", oaks, oaks)], () => {
+    text = "no \{parking} 1.txt\nyes \{parking/cost} 1.txt\n"
+    expect decide(text, "--show counts --theme shade") == CommandResult {
+      exit_code: 2,
+      stderr: """
+        themes: decisions.txt:1: \{parking} 1.txt is answered both ways, here and by line 2
+        themes: decisions.txt:2: \{parking/cost} 1.txt is answered both ways, here and by line 1
+
+        """,
+    }
+  })
+}
+
+test "decisions that can't be used exit with 2" with scenarios {
+  with_copies(permits_marked, permits, () => {
+    expect decide(`yes {parking} 01.txt`)
+      == refused(2, `decisions.txt:1: there's no response named "01.txt"`)
+    expect decide("\nmaybe \{parking} 1.txt")
+      == refused(2, "decisions.txt:2: expected yes or no, a theme in braces and a file name")
+    expect run_command("ana ben --decisions lost") == refused(2, "lost: no such file or folder")
+
+    write_file("latin", [0xe9])
+    expect run_command("ana ben --decisions latin") == refused(2, "latin: it isn't UTF-8 text")
+  })
+}
+
+test "faults in the folders come before those in the decisions" with scenarios {
+  with_copies(permits_marked, "Permits cost too little.", () => {
+    differ = refused(
+      1,
+      `1.txt: the texts differ: ana's line 1 has "much." where ben's line 1 has "little."`,
+    )
+    expect decide(`maybe {parking} 1.txt`) == differ
+    expect run_command("ana ben --decisions lost") == differ
+  })
+}
+
+test "the saved list decides nothing, and once it's answered nothing is open" with scenarios {
+  name = each("late reply.txt", "#3#", "? a", `{a} b`, "a\tb", "\u{200f}שלום.txt")
+  words = "Hello.\nno \{parking} {name}\n\nyes"
+  with_responses([(name, "\{parking/cost>{words}<parking/cost}", words)], () => {
+    list = run_command("ana ben --show questions").stdout
+    expect list.starts_with("# Questions: 2 open\n")
+    expect decide(list, "--show questions") == CommandResult { stdout: list }
+    expect decide(list.replace("\n?", each("\nyes", "\nno")), "--show questions")
+      == CommandResult { stdout: "# Questions: 0 open\n" }
+  })
+}

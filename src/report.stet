@@ -2,6 +2,7 @@
 import printf
 import unicode
 import ./agreement
+import ./answers { Answers }
 import ./consultation { Consultation }
 import ./counts
 import ./coverage
@@ -34,17 +35,30 @@ fn table_of(header: List<Text>, rows: List<List<Text>>) -> Text {
   unicode.format_table([header] + rows, alignments)
 }
 
-fn counts_section(consultation: Consultation, themes: [Theme]) -> Text {
-  header: List<Text> = [
+fn counts_section(consultation: Consultation, themes: [Theme], answers: Answers?) -> Text {
+  var header: List<Text> = [
     "theme",
     consultation.first_reader,
     consultation.second_reader,
     "both",
     "either",
   ]
+  if answers is not none { header.append(["final", "open"]) }
+
   rows: List<List<Text>> = themes.map(theme => {
     found = counts.count(consultation.responses, theme)
-    ["{theme}", "{found.first}", "{found.second}", "{found.both}", "{found.either}"]
+    var row: List<Text> = [
+      "{theme}",
+      "{found.first}",
+      "{found.second}",
+      "{found.both}",
+      "{found.either}",
+    ]
+    if answers?.standing(consultation.responses, theme) is some(standing) {
+      row.append(["{standing.final}", "{standing.open}"])
+    }
+
+    row
   })
 
   "# Respondents, out of {consultation.responses.size}\n\n" + table_of(header, rows)
@@ -189,11 +203,11 @@ fn question(consultation: Consultation, response: Response, theme: Theme) -> Tex
   text
 }
 
-fn questions_section(consultation: Consultation, themes: [Theme]) -> Text {
+fn questions_section(consultation: Consultation, themes: [Theme], answers: Answers) -> Text {
   var blocks = List<Text>()
   for response in consultation.responses {
     for theme in themes {
-      if questions.is_question(response, theme) {
+      if answers.outcome(response, theme) == :open {
         blocks.push("\n" + question(consultation, response, theme))
       }
     }
@@ -202,13 +216,19 @@ fn questions_section(consultation: Consultation, themes: [Theme]) -> Text {
   "# Questions: {blocks.size} open\n" + blocks.join("")
 }
 
-pub fn write(consultation: Consultation, themes: [Theme], sections: [Section]) -> Text {
+// `answers` is none if there's no decisions file, and then the report gives no final counts.
+pub fn write(
+  consultation: Consultation,
+  themes: [Theme],
+  sections: [Section],
+  answers: Answers? = none,
+) -> Text {
   paragraphs(sections.map(section => match section {
-    :counts => counts_section(consultation, themes)
+    :counts => counts_section(consultation, themes, answers)
     :agreement => agreement_section(consultation, themes)
     :quotes => quotes_section(consultation, themes)
     :disagreements => disagreements_section(consultation, themes)
     :unmarked => unmarked_section(consultation)
-    :questions => questions_section(consultation, themes)
+    :questions => questions_section(consultation, themes, answers else Answers())
   }))
 }

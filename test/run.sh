@@ -29,6 +29,13 @@ echo 'Plant oaks.' > ben/1.txt
 expect_exit 0 "$PROGRAM" ana ben
 expect_text out 'shade    1    0     0       1'
 
+expect_exit 2 "$PROGRAM" ana ben --decisions decisions.txt
+expect_text err 'decisions.txt: no such file or folder'
+
+"$PROGRAM" ana ben --show questions | sed 's/^?/yes/' > decisions.txt
+expect_exit 0 "$PROGRAM" ana ben --decisions decisions.txt
+expect_text out 'shade    1    0     0       1      1     0'
+
 if [ -w /dev/full ]; then
   expect_exit 3 sh -c '"$PROGRAM" ana ben > /dev/full'
   expect_text err 'the report is incomplete'
@@ -37,6 +44,7 @@ fi
 echo 'Plant elms.' > ben/1.txt
 expect_exit 1 "$PROGRAM" ana ben
 expect_text err 'the texts differ'
+expect_exit 1 "$PROGRAM" ana ben --decisions missing/decisions.txt
 
 expect_exit 2 "$PROGRAM" ana missing
 expect_text err 'no such file or folder'
