@@ -100,6 +100,15 @@ pub fn Answers.outcome(self, response: Response, theme: Theme) -> Outcome {
   if @no_line(response.name, theme) is not none { :no } else { :open }
 }
 
+// A mark's words are quoted under its theme and those above it, until all of them are answered no.
+pub fn Answers.is_kept(self, response: Response, tagged: Theme) -> Bool {
+  claim result == any theme: Theme {
+    theme.includes(tagged) and @outcome_of(response, theme) != :no
+  }
+
+  tagged.lineage().any(theme => @outcome(response, theme) != :no)
+}
+
 // The number to publish for a theme, and how many of its questions are still open.
 pub data Standing { final: Int, open: Int }
 

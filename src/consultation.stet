@@ -1,4 +1,5 @@
 // All the responses, gathered from the two readers' folders.
+import ./answers { Answers }
 import ./counts { has_theme }
 import ./coverage
 import ./quotes
@@ -202,18 +203,26 @@ pub fn Consultation.themes(self) -> List<Theme> {
 }
 
 // A word is quoted under one of the listed themes, or else listed as unmarked, and never both.
-pub proof fn no_word_goes_missing(consultation: Consultation, response: Response, at: Int) {
+pub proof fn no_word_goes_missing(
+  consultation: Consultation,
+  answers: Answers,
+  response: Response,
+  at: Int,
+) {
   require consultation.responses.has(response) and 0 <= at < response.word_count()
 
-  claim (any span in coverage.unmarked_passages(response) { span.has(at) })
+  claim (any span in coverage.unmarked_passages(response, answers) { span.has(at) })
     != any theme in consultation.themes() {
-      any quotation in quotes.find(response, theme) { quotation.span.has(at) }
+      any quotation in quotes.published(response, theme, answers) { quotation.span.has(at) }
     }
 
   marks = response.first.marks + response.second.marks
-  if marks.first_where(mark => mark.span.has(at)) is some(mark) {
-    prove consultation.themes().has(mark.theme)
-    prove any quotation in quotes.find(response, mark.theme) { quotation.span.has(at) }
+  if marks.first_where(mark => mark.span.has(at) and answers.is_kept(response, mark.theme))
+        is some(mark)
+      and mark.theme.lineage().first_where(theme => answers.outcome_of(response, theme) != :no)
+        is some(kept) {
+    prove consultation.themes().has(kept)
+    prove any quotation in quotes.published(response, kept, answers) { quotation.span.has(at) }
   }
 }
 

@@ -1,4 +1,5 @@
-// Which words of a response a reader gave to a theme, and which nobody marked.
+// Which words of a response a reader gave to a theme, and which are left with none.
+import ./answers { Answers }
 import ./reading { Mark, Reading }
 import ./response { Response }
 import ./spans { Span }
@@ -51,17 +52,39 @@ pub fn of_theme(reading: Reading, theme: Theme) -> List<Cover> {
   })
 }
 
-spec fn has_any_mark(reading: Reading, position: Int) -> Bool {
-  any mark in reading.marks { mark.span.has(position) }
+// The reader gave the word a theme, by name or through a subtheme, that isn't answered no.
+spec fn keeps_a_theme(
+  reading: Reading,
+  response: Response,
+  answers: Answers,
+  position: Int,
+) -> Bool {
+  any mark in reading.marks {
+    answers.is_kept(response, mark.theme) and mark.span.has(position)
+  }
 }
 
-pub fn unmarked_passages(response: Response) -> List<Span> {
+fn still_covered(reading: Reading, response: Response, answers: Answers) -> List<Bool> {
+  claim result.size == reading.words.size
+  claim every at in 0..result.size { result[at] == keeps_a_theme(reading, response, answers, at) }
+
+  // An outcome goes through all of the marks, so it's found for each theme and not for each mark.
+  tagged = Set.of(reading.marks.map(mark => mark.theme)).keys()
+  kept = Set.of(tagged.filter(theme => answers.is_kept(response, theme)))
+  covered(reading, mark => kept.has(mark.theme))
+}
+
+pub fn unmarked_passages(response: Response, answers: Answers) -> List<Span> {
   claim every at in 0..response.word_count() {
-    (has_any_mark(response.first, at) or has_any_mark(response.second, at))
+    (keeps_a_theme(response.first, response, answers, at)
+        or keeps_a_theme(response.second, response, answers, at))
       != any span in result { span.has(at) }
   }
 
-  first = covered(response.first, _ => true)
-  second = covered(response.second, _ => true)
+  // Unmarked neighbours are in one passage.
+  claim every at in 1..result.size { result[at - 1].end < result[at].start }
+
+  first = still_covered(response.first, response, answers)
+  second = still_covered(response.second, response, answers)
   spans.runs(List.filled_by(first.size, at => not first[at] and not second[at]))
 }

@@ -14,5 +14,6 @@ test "a closed mark outweighs an unclosed one" {
 
 test "a passage is unmarked if neither reader marked it, even with an unclosed mark" {
   response = marked("a \{p>b<p} c d e f\n\ng", "a b c d \{q>e f\n\ng")
-  expect unmarked_passages(response).map(span => response.quote(span)) == ["a", "c d", "g"]
+  expect unmarked_passages(response, Answers()).map(span => response.quote(span))
+    == ["a", "c d", "g"]
 }

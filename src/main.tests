@@ -578,3 +578,115 @@ test "the saved list decides nothing, and once it's answered nothing is open" wi
       == CommandResult { stdout: "# Questions: 0 open\n" }
   })
 }
+
+test "decisions settle the counts and quotations, and leave the agreement alone" with scenarios {
+  responses = [
+    ("1.txt", `{parking>The lot is full.<parking}`, `{parking>The lot is full.<parking}`),
+    ("2.txt", `{parking>Permits are scarce.<parking}`, "Permits are scarce."),
+    (
+      "3.txt",
+      `Hello. {parking>I walk everywhere.<parking} Thanks.`,
+      "Hello. I walk everywhere. Thanks.",
+    ),
+    ("4.txt", "Cars block my drive.", `{parking>Cars block my drive.<parking}`),
+  ]
+  text = """
+    # Questions: 3 open
+
+    yes \{parking} 2.txt
+    # 2.txt, line 1 (ana only)
+    > Permits are scarce.
+
+    no \{parking} 3.txt
+    # 3.txt, line 1 (ana only)
+    > I walk everywhere.
+
+    ? \{parking} 4.txt
+    # 4.txt, line 1 (ben only)
+    > Cars block my drive.
+
+    """
+  with_responses(responses, () => {
+    expect decide(text) == CommandResult {
+      stdout: """
+        # Respondents, out of 4
+
+        theme    ana  ben  both  either  final  open
+        parking    3    2     1       4      2     1
+
+        # Agreement, over 16 words
+
+        theme    both  ana only  ben only  left out  agreement  kappa
+        parking     4         6         4         0        28%  -0.25
+
+        # Quotations
+
+        ## parking: 2 respondents, 1 open
+
+        1.txt, line 1 (both readers)
+        > The lot is full.
+
+        2.txt, line 1 (ana only)
+        > Permits are scarce.
+
+        4.txt, line 1 (ben only)
+        > Cars block my drive.
+
+        # Disagreements
+
+        2.txt, line 1 (ana only: parking)
+        > Permits are scarce.
+
+        3.txt, line 1 (ana only: parking)
+        > I walk everywhere.
+
+        4.txt, line 1 (ben only: parking)
+        > Cars block my drive.
+
+        # Unmarked passages
+
+        3.txt, line 1 (whole response)
+        > Hello. I walk everywhere. Thanks.
+
+        """,
+    }
+  })
+}
+
+test "a word is unmarked only once every theme that it was given is answered no" with scenarios {
+  ana = permits_marked
+    + ` {parking>The plan removes {shade>the lot.<parking} Keep the oaks.<shade} Thanks.`
+  ben = permits + ` {parking>The plan removes the lot.<parking} Keep the oaks. Thanks.`
+  sections = "--show counts --show quotes --show unmarked --show questions"
+  with_copies(ana, ben, () => {
+    expect decide("no \{shade} 1.txt\nno \{parking/cost} 1.txt\n", sections) == CommandResult {
+      stdout: """
+        # Respondents, out of 1
+
+        theme         ana  ben  both  either  final  open
+        parking         1    1     1       1      1     0
+        parking/cost    1    0     0       1      0     0
+        shade           1    0     0       1      0     0
+
+        # Quotations
+
+        ## parking: 1 respondent
+
+        1.txt, line 1 (both readers, with different extents)
+        > Permits cost too much. The plan removes the lot.
+
+        ## parking/cost: 0 respondents
+
+        ## shade: 0 respondents
+
+        # Unmarked passages
+
+        1.txt, line 1 (4 words)
+        > Keep the oaks. Thanks.
+
+        # Questions: 0 open
+
+        """,
+    }
+  })
+}

@@ -1,4 +1,5 @@
 // The passages of a response that belong to a theme.
+import ./answers { Answers }
 import ./coverage { Cover, is_in_doubt, is_marked }
 import ./reading { Reading }
 import ./response { Response }
@@ -111,4 +112,16 @@ pub fn find(response: Response, theme: Theme) -> List<Quotation> {
       has_unclosed_mark: ours.has(:unclosed) or theirs.has(:unclosed),
     }
   })
+}
+
+// A response that's answered no for a theme isn't quoted under it. No other quotation changes, so
+// the words of a subtheme that's answered no stay under its theme.
+pub fn published(response: Response, theme: Theme, answers: Answers) -> List<Quotation> {
+  claim if answers.outcome_of(response, theme) == :no {
+    result.is_empty()
+  } else {
+    result == find(response, theme)
+  }
+
+  if answers.outcome(response, theme) == :no { [] } else { find(response, theme) }
 }

@@ -128,13 +128,20 @@ fn quotation_note(consultation: Consultation, quotation: Quotation) -> Text {
   if quotation.has_unclosed_mark { "{credit}; unclosed mark" } else { credit }
 }
 
-fn quotes_section(consultation: Consultation, themes: [Theme]) -> Text {
+fn theme_heading(responses: [Response], theme: Theme, answers: Answers?) -> Text {
+  standing = answers?.standing(responses, theme)
+  respondents = standing?.final else counts.count(responses, theme).either
+  heading = "## {theme}: {respondents.with_noun("respondent", "respondents")}"
+  if standing?.open is some(open) and open > 0 { "{heading}, {open} open\n" } else { "{heading}\n" }
+}
+
+fn quotes_section(consultation: Consultation, themes: [Theme], answers: Answers?) -> Text {
+  decided = answers else Answers()
   var blocks = List<Text>()
   for theme in themes {
-    respondents = counts.count(consultation.responses, theme).either
-    blocks.push("## {theme}: {respondents.with_noun("respondent", "respondents")}\n")
+    blocks.push(theme_heading(consultation.responses, theme, answers))
     for response in consultation.responses {
-      for quotation in quotes.find(response, theme) {
+      for quotation in quotes.published(response, theme, decided) {
         note = quotation_note(consultation, quotation)
         blocks.push(passage(consultation, response, quotation.span, note))
       }
@@ -170,10 +177,10 @@ fn disagreements_section(consultation: Consultation, themes: [Theme]) -> Text {
   "# Disagreements\n\n" + paragraphs(blocks)
 }
 
-fn unmarked_section(consultation: Consultation) -> Text {
+fn unmarked_section(consultation: Consultation, answers: Answers) -> Text {
   var blocks = List<Text>()
   for response in consultation.responses {
-    for span in coverage.unmarked_passages(response) {
+    for span in coverage.unmarked_passages(response, answers) {
       size = span.end - span.start
       note = if size == response.word_count() { "whole response" } else { word_total(size) }
       blocks.push(passage(consultation, response, span, note))
@@ -226,9 +233,9 @@ pub fn write(
   paragraphs(sections.map(section => match section {
     :counts => counts_section(consultation, themes, answers)
     :agreement => agreement_section(consultation, themes)
-    :quotes => quotes_section(consultation, themes)
+    :quotes => quotes_section(consultation, themes, answers)
     :disagreements => disagreements_section(consultation, themes)
-    :unmarked => unmarked_section(consultation)
+    :unmarked => unmarked_section(consultation, answers else Answers())
     :questions => questions_section(consultation, themes, answers else Answers())
   }))
 }
