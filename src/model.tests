@@ -1,8 +1,10 @@
 // Compares the whole report with a slow, plain model, on generated responses. The model works from
 // the generated words and tags, and shares no code with the program.
 import ./consultation { Consultation, Incomparable }
+import ./decisions
 import ./helpers { consulted }
 import ./report
+import ./settlement { Unsettled }
 
 table Topic | label: Str {
   park      | "park"
@@ -180,11 +182,36 @@ fn respondents(responses: [Slots], theme: Topic, counts: fn(Bool, Bool) -> Bool)
   })
 }
 
+// A line of the decisions file, about the response NUMBER.txt.
+type Number = Int where 1 <= it <= 3
+data Ruling { is_yes: Bool, topic: Topic, number: Number }
+
+fn counted_by(slots: [Slot], theme: Topic) -> List<Reader> {
+  Reader.all.filter(
+    reader => slots.any(slot => slot.typing(reader).opens is some(topic) and is_under(topic, theme))
+  )
+}
+
+fn Ruling.names_a_question(self, responses: [Slots]) -> Bool {
+  responses.get(@number - 1) is some(slots) and counted_by(slots, @topic).size == 1
+}
+
+// Returns the lines that answer a response's question on a theme, directly or not.
+fn answering(responses: [Slots], rulings: [Ruling], index: Int, theme: Topic) -> List<Ruling> {
+  if counted_by(responses[index], theme).size != 1 { return [] }
+
+  rulings.filter(ruling => {
+    ruling.number == index + 1
+      and ruling.names_a_question(responses)
+      and if ruling.is_yes { is_under(ruling.topic, theme) } else { is_under(theme, ruling.topic) }
+  })
+}
+
 fn counts_row(responses: [Slots], theme: Topic) -> Text {
   ana = respondents(responses, theme, (a, _) => a)
   ben = respondents(responses, theme, (_, b) => b)
   both = respondents(responses, theme, (a, b) => a and b)
-  "{theme.label} {ana} {ben} {both} {ana + ben - both}\n"
+  "{theme.label} {ana} {ben} {both} {ana + ben - both}"
 }
 
 fn agreement_row(responses: [Slots], theme: Topic) -> Text {
@@ -263,24 +290,43 @@ fn section(title: Str, header: Str, body: Str) -> Text {
   if body.is_empty() { "# {title}\nNone.\n" } else { "# {title}\n{header}\n{body}" }
 }
 
-fn expected_report(responses: [Slots]) -> Text {
+// `decided` is none if there's no decisions file.
+fn expected_report(responses: [Slots], decided: List<Ruling>? = none) -> Text {
+  rulings = decided else []
   var counts = "", agreement = "", quotes = "", disagreements = "", unmarked = ""
+  var quoted_words = Set<(Int, Int)>()
   for theme in Topic.all {
-    total = respondents(responses, theme, (a, b) => a or b)
-    if total == 0 { continue }
+    either = respondents(responses, theme, (a, b) => a or b)
+    if either == 0 { continue }
 
-    counts.add(counts_row(responses, theme))
-    agreement.add(agreement_row(responses, theme))
-    quotes.add("## {theme.label}: {total} respondent{if total == 1 { "" } else { "s" }}\n")
+    var final = 0, open = 0, quoted = ""
     for index, slots in responses {
+      lines = answering(responses, rulings, index, theme)
+      if lines.any(line => not line.is_yes) { continue }
+
+      readers = counted_by(slots, theme).size
+      if readers == 2 or not lines.is_empty() { final += 1 } else if readers == 1 { open += 1 }
+
       all = states(slots, theme)
-      quotes.add(passages(index + 1, slots, (start, end) => quotation_note(all, start, end)))
+      quoted.add(passages(index + 1, slots, (start, end) => quotation_note(all, start, end)))
+      for at, pair in all {
+        if pair != (:bare, :bare) { quoted_words.add((index, at)) }
+      }
     }
+
+    counts.add(
+      counts_row(responses, theme) + if decided is none { "\n" } else { " {final} {open}\n" }
+    )
+    agreement.add(agreement_row(responses, theme))
+    total = if decided is none { either } else { final }
+    quotes.add("## {theme.label}: {total} respondent{if total == 1 { "" } else { "s" }}")
+    if decided is not none and open > 0 { quotes.add(", {open} open") }
+    quotes.add("\n{quoted}")
   }
 
   for index, slots in responses {
     by_theme = Topic.all.map(theme => (theme, states(slots, theme)))
-    is_bare = List.filled_by(slots.size, at => by_theme.all(each => each.1[at] == (:bare, :bare)))
+    is_bare = List.filled_by(slots.size, at => not quoted_words.has((index, at)))
     disagreements.add(
       passages(index + 1, slots, (start, end) => disagreement_note(by_theme, start, end))
     )
@@ -288,11 +334,68 @@ fn expected_report(responses: [Slots]) -> Text {
   }
 
   agreement_title = "Agreement, over {words(responses.sum(slots => slots.size))}"
-  section("Respondents, out of {responses.size}", "theme ana ben both either", counts)
+  columns = "theme ana ben both either" + if decided is none { "" } else { " final open" }
+  section("Respondents, out of {responses.size}", columns, counts)
     + section(agreement_title, "theme both ana only ben only left out agreement kappa", agreement)
     + section("Quotations", "", quotes)
     + section("Disagreements", "", disagreements)
     + section("Unmarked passages", "", unmarked)
+}
+
+// Whether a mark that the reader tagged with just this topic holds any of the words.
+fn is_tagged(slots: [Slot], reader: Reader, topic: Topic, start: Int, end: Int) -> Bool {
+  for opening in 0..end {
+    if slots[opening].typing(reader).opens != topic { continue }
+
+    reaches = match closed_at(slots, reader, topic, opening) {
+      some(last) => last >= start
+      none =>
+        opening >= start or slots[opening + 1..start + 1].all(slot => not slot.starts_paragraph)
+    }
+
+    if reaches { return true }
+  }
+
+  false
+}
+
+fn expected_question(number: Int, slots: [Slot], theme: Topic, other: Reader) -> Text {
+  var text = "? \{{theme.label}} {number}.txt\n"
+  all = states(slots, theme)
+  for start in 0..slots.size {
+    for end in start + 1..=slots.size {
+      note = quotation_note(all, start, end) else continue
+      text.add(
+        "# " + passages(number, slots, (from, to) => if (from, to) == (start, end) {
+          note
+        } else {
+          none
+        })
+      )
+      here = Topic.all.filter(topic => is_tagged(slots, other, topic, start, end))
+      if not here.is_empty() {
+        text.add("# {other.name} marked here: {here.map(topic => topic.label).join(", ")}\n")
+      }
+    }
+  }
+
+  text
+}
+
+fn expected_questions(responses: [Slots], rulings: [Ruling]) -> Text {
+  var open = List<Text>()
+  for index, slots in responses {
+    for theme in Topic.all {
+      if counted_by(slots, theme) is [reader]
+          and answering(responses, rulings, index, theme).is_empty() {
+        open.push(
+          expected_question(index + 1, slots, theme, if reader == :ana { :ben } else { :ana })
+        )
+      }
+    }
+  }
+
+  "# Questions: {open.size} open\n" + open.join("")
 }
 
 // Drops blank lines and the tables' padding, which report.tests covers.
@@ -327,4 +430,76 @@ test "the whole report matches the model" (drawn: Responses) {
   consultation = typed_and_read(responses)
   actual = report.write(consultation, consultation.themes(), report.choose_sections([]))
   expect without_layout(actual) == without_layout(expected_report(responses))
+}
+
+fn Ruling.is_at_fault(self, responses: [Slots], rulings: [Ruling]) -> Bool {
+  @number > responses.size or Topic.all.any(theme => {
+    lines = answering(responses, rulings, @number - 1, theme)
+    lines.has(self) and lines.any(other => other.is_yes != @is_yes)
+  })
+}
+
+fn line_numbers(rulings: [Ruling], chosen: fn(Ruling) -> Bool) -> List<Int> {
+  List.filled_by(rulings.size, at => at + 1).filter(line => chosen(rulings[line - 1]))
+}
+
+fn settled(consultation: Consultation, rulings: [Ruling]) -> settlement.Settlement {
+  lines = rulings.map(
+    each => "{if each.is_yes { "yes" } else { "no" }} \{{each.topic.label}} {each.number}.txt"
+  )
+  settlement.settle(consultation.responses, decisions.parse(lines.join("\n")))
+}
+
+test "just the decisions at fault are refused" (drawn: Responses, rulings: List<Ruling>) {
+  responses = drawn.map(mended)
+  consultation = typed_and_read(responses)
+  var refused = List<Int>()
+  _ = settled(consultation, rulings) catch Unsettled { faults } {
+    refused = faults.map(fault => fault.line)
+  }
+
+  expect refused == line_numbers(rulings, ruling => ruling.is_at_fault(responses, rulings))
+}
+
+test "the settled report and its questions match the model" (
+  drawn: Responses,
+  proposed: List<Ruling>,
+) {
+  responses = drawn.map(mended)
+  var rulings = List<Ruling>()
+  for ruling in proposed {
+    if not ruling.is_at_fault(responses, rulings + [ruling]) { rulings.push(ruling) }
+  }
+
+  consultation = typed_and_read(responses)
+  found = settled(consultation, rulings)
+  expect found.warnings.map(warning => warning.line)
+    == line_numbers(rulings, ruling => not ruling.names_a_question(responses))
+
+  actual = report.write(consultation, consultation.themes(), report.Section.all, found.answers)
+  expect without_layout(actual)
+    == without_layout(expected_report(responses, rulings) + expected_questions(responses, rulings))
+}
+
+fn questions_left(consultation: Consultation, file: Str) -> Text {
+  found = settlement.settle(consultation.responses, decisions.parse(file))
+  expect found.warnings.is_empty()
+  report.write(consultation, consultation.themes(), [:questions], found.answers)
+}
+
+test "the list decides nothing unedited, and everything once it's answered" (
+  drawn: Responses,
+  accepted: (Topic?, Topic?),
+) {
+  consultation = typed_and_read(drawn.map(mended))
+  var list = report.write(consultation, consultation.themes(), [:questions])
+  expect questions_left(consultation, list) == list
+
+  for theme in Topic.all {
+    is_yes = [accepted.0, accepted.1].any(each => each is some(topic) and is_under(topic, theme))
+    list =
+      list.replace("? \{{theme.label}}", "{if is_yes { "yes" } else { "no" }} \{{theme.label}}")
+  }
+
+  expect questions_left(consultation, list) == "# Questions: 0 open\n"
 }

@@ -11,6 +11,7 @@ THEMES = [f"theme{main}/part{sub}" for main in range(10) for sub in range(5)]
 
 rng = random.Random(1)
 respondents = {}  # The responses that raise each theme.
+counted_by = {}  # The readers who counted each theme and response.
 submitted = {}
 for reader in ("ana", "ben"):
     Path(reader).mkdir()
@@ -23,7 +24,7 @@ for number in range(RESPONSES):
     for _ in range(1000 if number == 0 else 10):
         words = [f"w{rng.randrange(9999)}é," for _ in range(PARAGRAPH_WORDS)]
         paragraphs.append(" ".join(words))
-        for copy in copies.values():
+        for reader, copy in copies.items():
             marked = list(words)
             for theme in rng.sample(THEMES, 3):
                 first = rng.randrange(PARAGRAPH_WORDS)
@@ -32,15 +33,21 @@ for number in range(RESPONSES):
                 marked[last] += "<" + theme + "}"
                 for counted in (theme, theme.split("/")[0]):
                     respondents.setdefault(counted, set()).add(name)
+                    counted_by.setdefault((counted, name), set()).add(reader)
             copy.append(" ".join(marked))
     submitted[name] = "\n\n".join(paragraphs)
     for reader, copy in copies.items():
         Path(reader, name).write_text("\n\n".join(copy), encoding="utf-8")
 
-run = subprocess.run([os.environ["PROGRAM"], "ana", "ben"], capture_output=True, timeout=60)
-assert (run.returncode, run.stderr) == (0, b""), run.stderr
-blocks = run.stdout.decode().split("\n\n")
 
+def printed(*options):
+    command = [os.environ["PROGRAM"], "ana", "ben", *options]
+    run = subprocess.run(command, capture_output=True, timeout=60)
+    assert (run.returncode, run.stderr) == (0, b""), run.stderr
+    return run.stdout.decode()
+
+
+blocks = printed().split("\n\n")
 rows = [line.split() for line in blocks[1].splitlines()[1:]]
 assert {row[0]: int(row[4]) for row in rows} == {t: len(found) for t, found in respondents.items()}
 
@@ -49,3 +56,19 @@ assert len(passages) > RESPONSES
 for heading, *lines in passages:
     quotation = "\n".join(line[2:] for line in lines)
     assert quotation in submitted[heading.split(",")[0]], heading
+
+# The readers answer yes to the questions on every other response, and no to the rest.
+accepted = set(list(submitted)[1::2])
+lines = printed("--show", "questions").splitlines()
+assert lines[0] == f"# Questions: {sum(len(by) == 1 for by in counted_by.values())} open"
+for at, line in enumerate(lines):
+    if line.startswith("?"):
+        lines[at] = ("yes" if line.split()[-1] in accepted else "no") + line[1:]
+Path("decisions.txt").write_text("\n".join(lines), encoding="utf-8")
+
+table = printed("--decisions", "decisions.txt").split("\n\n")[1]
+rows = [line.split() for line in table.splitlines()[1:]]
+assert {row[0]: (int(row[5]), int(row[6])) for row in rows} == {
+    theme: (sum(name in accepted or len(counted_by[theme, name]) == 2 for name in found), 0)
+    for theme, found in respondents.items()
+}
