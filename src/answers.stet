@@ -52,7 +52,18 @@ pub fn Answers.add(edit self, decision: Decision, line: Int) {
   }
 
   match decision.answer {
-    :yes => for above in decision.theme.lineage() { @yes_lines[(decision.name, above)] = line }
+    :yes => {
+      lineage = decision.theme.lineage()
+      for done, above in lineage {
+        invariant every name: Text, theme: Theme {
+          @yes_lines.has((name, theme))
+            == ((old @yes_lines).has((name, theme))
+              or (name == decision.name and lineage[..done].has(theme)))
+        }
+
+        @yes_lines[(decision.name, above)] = line
+      }
+    }
     :no => @no_lines[(decision.name, decision.theme)] = line
   }
 }
