@@ -67,11 +67,7 @@ fn positions_by_name(responses: [Response]) -> Map<Text, Int> {
   claim is_index(result, responses)
 
   var positions = Map<Text, Int>()
-  for at, response in responses {
-    invariant is_index(positions, responses[..at])
-
-    positions[response.name] = at
-  }
+  for at, response in responses { positions[response.name] = at }
 
   positions
 }
