@@ -2,7 +2,8 @@
 
 `themes` reads two readers' marked copies of the responses to a consultation, and confirms that the
 texts match. It prints counts of respondents, the readers' agreement, quotations by theme,
-disagreements and the passages that nobody marked.
+disagreements and the passages that nobody marked. The readers can then settle their differences, and
+get one final count for each theme.
 
     stet build && cp tmp/main tmp/themes
     tmp/themes sample/ana sample/ben
@@ -57,11 +58,64 @@ mark opens with `{theme>` and closes with `<theme}`. Marks may overlap or cross:
 | `quotes` | The passages that either reader gave each theme, and who marked them. A passage is cut in two where one word has the theme from one reader alone and the next word from the other alone, so "both readers" always share a word of it. |
 | `disagreements` | The passages that only one reader gave a theme, in the order of the text. |
 | `unmarked` | The passages that neither reader gave any theme. |
+| `questions` | Each response and theme that just one reader counted it for, until that's answered. It's printed only if `--show` asks for it, and last. |
 
 The exit code is 0 after a report, even with warnings. It's 1 if the texts differ, a reader lacks a
 response or both copies have the same stray closing tag, and then each such response is listed in
-place of the report. It's 2 for a wrong option or input that can't be read, and 3 if the report
-couldn't be written. A closed pipe, as with `| head`, gives 141.
+place of the report. It's 2 for a wrong option, input that can't be read or a fault in the decisions,
+and 3 if the report couldn't be written. A closed pipe, as with `| head`, gives 141.
+
+## Settling the differences
+A question is a response and a theme that just one reader counted it for. Save the list outside the
+readers' folders, where it would be taken for a response:
+
+    tmp/themes sample/ana sample/ben --show questions > tmp/decisions.txt
+
+The sample has one, since only Ana used `parking/cost`:
+
+    # Questions: 1 open
+
+    ? {parking/cost} 001.txt
+    # 001.txt, line 1 (ana only)
+    > Permits already cost too much,
+    # ben marked here: parking
+
+Change each `?` to `yes` or `no`, here to `yes {parking/cost} 001.txt`, and pass the file back:
+
+    tmp/themes sample/ana sample/ben --decisions tmp/decisions.txt
+
+The report now begins:
+
+    # Respondents, out of 2
+
+    theme         ana  ben  both  either  final  open
+    parking         1    1     1       1      1     0
+    parking/cost    1    0     0       1      1     0
+    shade           2    2     2       2      2     0
+
+`final` is the number to publish: the responses that both readers counted, and those answered yes.
+`open` is the questions that are left. Add `--show questions` to list those, but don't save that list
+over the decisions, since it leaves out what's been answered.
+
+Each theme's heading in the quotations gives its final count, and any open questions. With `no`,
+`parking/cost` would have a final count of 0 and no quotation, and those words would still be quoted
+under `parking`. A word that's no longer quoted under any theme is listed as unmarked. Agreement,
+disagreements and the other four counts never change, since they measure the independent reading.
+
+- A line has `yes` or `no` in any case, a theme in braces and a response's exact file name. Spaces
+  around those don't matter. Blank lines, and lines that begin with `?`, `#` or `>`, are skipped. The
+  file is UTF-8, like the responses.
+- `yes` also answers that response's questions on the themes above, and `no` those on the subthemes.
+  Order and repeats don't matter.
+- A line whose response exists, but that names no question, is ignored with a warning.
+- If a line is malformed, its response is unknown, or a question is answered both ways, directly or
+  not, there's no report, and each line at fault is named. `--theme` doesn't narrow these checks, and
+  faults in the folders come first.
+- **Some file names can't be written:** one that begins or ends with a space of any kind, such as a
+  tab or a no-break space, and one that holds a line break, which is LF, CR or Unicode's line or
+  paragraph separator. Rename that response in both folders, and list the questions again. A name
+  with other control characters, or that isn't UTF-8, works as it stands on a saved `?` line, but not
+  as a terminal shows it.
 
 ## What's proved and what's tested
 These are proved for every input, apart from the parts that they call only tested.
@@ -93,9 +147,10 @@ These are proved for every input, apart from the parts that they call only teste
   number of words of its kind, and together they count every word once. The percentage and kappa
   follow their formulas, rounded down, so one disagreement rules out 100% and 1.00.
 - **No word goes missing.** The themes are exactly those that were marked and those above them, each
-  once. A theme's passages hold exactly the words that either reader gave it, each once. The
-  unmarked passages hold exactly the words outside every mark. The order of themes and responses is
-  only tested.
+  once. A theme's passages hold exactly the words that either reader gave it, each once, unless
+  the response is answered no for it, and then there are none. The unmarked passages hold exactly the
+  words that are quoted under no theme, and no two of them touch. The order of themes and responses
+  is only tested.
 - **Credit is fair.** Each passage says rightly who marked it and whether an unclosed mark was relied
   on. It's credited to both readers only if both gave its theme to at least one of the same words.
   It's cut between two neighbouring words just where one reader alone gave the theme to the first,
@@ -103,6 +158,17 @@ These are proved for every input, apart from the parts that they call only teste
 - **Disagreements are complete and real.** Every word that only one reader gave a theme, unless it's
   left out as above, is in a passage that names that theme and that reader. No other word is. That a
   passage comes once and in one piece is only tested.
+- **A final count follows the decisions.** A response adds one to it just if both readers counted it
+  or its question is answered yes, and one to `open` just if its question has no answer. So `final`
+  is never below `both`, `final` and `open` together are never above `either`, and a subtheme's
+  `final` is never above its theme's. The answers are just those of the lines that name a question,
+  with each yes carried up and each no carried down.
+- **Just the decisions at fault are refused.** The lines that are named are exactly those that were
+  found malformed, have an unknown response, or name a question that's answered both ways. Reading a
+  line's text, and so which lines are skipped or malformed, is only tested, as are the warnings.
+- **"Marked here" is complete.** It has each theme of a reader's marks that hold a word of the
+  passage, once, and no other. The rest of the list of questions is only tested. That includes that
+  it decides nothing unedited, and leaves nothing open once every `?` is answered.
 - **`--theme`** picks exactly the named themes and their subthemes, and refuses just a name that
   isn't among the themes.
 
@@ -117,9 +183,11 @@ only tested:
 - src/consultation.tests generates respondents' text that looks like closing tags, and checks that
   it's quoted whole or refused.
 - src/model.tests compares whole reports with another, on responses that each reader has spaced,
-  wrapped and tagged differently.
+  wrapped and tagged differently. It does so with generated decisions too, and reads each list of
+  questions back, both unedited and answered.
 - src/main.tests runs the command on simulated folders, some with generated names of backups, and
   test/ runs the built program, on up to a million words.
 
 Indexes and arithmetic that aren't proved safe are checked at run time, and no proof says that a run
-finishes. The program can read only the two folders that it's given, and writes no files.
+finishes. The program can read only the two folders and the decisions file that it's given, and
+writes no files.

@@ -23,6 +23,12 @@ expect_exit 0 "$PROGRAM" "$sample/ana" "$sample/ben"
 diff "$sample/report.txt" out
 expect_text err 'ben/002.txt:1: {shade> is never closed'
 
+# The README's walk through settling the sample.
+expect_exit 0 "$PROGRAM" "$sample/ana" "$sample/ben" --show questions
+sed 's/^?/yes/' out > settled.txt
+expect_exit 0 "$PROGRAM" "$sample/ana" "$sample/ben" --decisions settled.txt
+expect_text out 'parking/cost    1    0     0       1      1     0'
+
 mkdir ana ben
 echo '{shade>Plant oaks.<shade}' > ana/1.txt
 echo 'Plant oaks.' > ben/1.txt
