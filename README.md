@@ -67,7 +67,7 @@ and 3 if the report couldn't be written. A closed pipe, as with `| head`, gives 
 
 ## Settling the differences
 A question is a response and a theme that just one reader counted it for. Save the list outside the
-readers' folders, where it would be taken for a response:
+readers' folders, so that it isn't taken for a response:
 
     tmp/themes sample/ana sample/ben --show questions > tmp/decisions.txt
 
