@@ -1,7 +1,10 @@
 # Notes
 
 ## Open questions
-None.
+- Should `--width` wrap a question's `?` line? The ticket exempts only the tables, but the list is
+  read back a line at a time, so a wrapped `?` line would break rule 12: its second half would be
+  refused or taken for an answer, and its first half could name another response. For now a `?` line
+  stays whole, and runs over. Wrapping it would need a way to continue a line in the decisions.
 
 ## Rules that must always hold
 1. A response counts once toward a theme, however often it raises that theme or its subthemes.
@@ -21,6 +24,9 @@ None.
     what both readers agree on.
 12. Answering every `?` of the full list, without contradiction, leaves no question open. Unedited,
     the list decides nothing.
+13. Wrapping changes only the layout. The same words and figures come in the same order, with none
+    split, lost or repeated.
+14. A line that already fits the width is left alone.
 
 ## Other rules
 - Only a blank line ends a paragraph, and a single line break doesn't.
@@ -89,3 +95,9 @@ None.
 - A `?` line gives a file's exact name. But a line break in the name, or a space at either end, is
   shown as U+FFFD, so that an answer is refused and isn't taken for another response's. Rule 12's
   first half holds for such a response once it's renamed.
+- A wrapped line keeps a run of spaces, as in a file's name, unless it's broken there. Spaces before
+  its first word or after its last are dropped if they don't fit with that word, so wrapping never
+  adds a blank line or a bare prefix.
+- A line's prefix goes by how it's printed, so a line that begins with a file named `# 3.txt`
+  continues with `# `.
+- If `--width` is given more than once, the last one counts.
