@@ -100,4 +100,4 @@
   adds a blank line or a bare prefix.
 - A line's prefix goes by how it's printed, so a line that begins with a file named `# 3.txt`
   continues with `# `.
-- If `--width` is given more than once, the last one counts.
+- If `--width` is given more than once, only the last is checked and used.

@@ -13,6 +13,7 @@ import ./report { Section }
 import ./response { Response }
 import ./settlement { Remark }
 import ./theme { Theme }
+import ./wrapping { Width }
 
 // Gathers and compares the themes that two readers marked in the same responses. FIRST and SECOND
 // are the readers' folders, with a text file for each response. Mark a passage {parking>like
@@ -23,6 +24,7 @@ data Options {
   show: List<Section>,   // print only this section
   theme: List<Text>,     // print only this theme and its subthemes
   decisions: cli.File?,  // give final counts from this list of questions, answered yes or no
+  width: Width?,         // wrap long lines to N characters
 }
 
 Options is cli.Cli {
@@ -30,7 +32,8 @@ Options is cli.Cli {
   second as "SECOND",
   show as "--show",
   theme as "--theme NAME",
-  decisions as "--decisions FILE"
+  decisions as "--decisions FILE",
+  width as "--width N"
 }
 
 const exit_incomparable: u8 = 1
@@ -198,7 +201,7 @@ fn run(options: Options) {
   for warning in consultation.warnings() + ignored { tell("warning: {warning}") }
 
   sections = report.choose_sections(options.show)
-  print_report(report.write(consultation, themes, sections, answers)) catch e {
+  print_report(report.write(consultation, themes, sections, answers, options.width)) catch e {
     fail Failure { exit_code: exit_output_lost, messages: ["the report is incomplete: {e.text()}"] }
   }
 }

@@ -13,6 +13,7 @@ import ./quotes { Quotation }
 import ./response { Response }
 import ./spans { Span }
 import ./theme { Theme }
+import ./wrapping { Width, wrap }
 
 pub type Section = counts | agreement | quotes | disagreements | unmarked | questions
 
@@ -27,7 +28,8 @@ pub fn choose_sections(asked: [Section]) -> List<Section> {
 
 const nothing_found = "None.\n"
 
-// Lays out a table whose first column holds themes, and whose others hold numbers.
+// Lays out a table whose first column holds themes, and whose others hold numbers. It's never
+// wrapped, since its columns have to line up.
 fn table_of(header: List<Text>, rows: List<List<Text>>) -> Text {
   if rows.is_empty() { return nothing_found }
 
@@ -35,7 +37,12 @@ fn table_of(header: List<Text>, rows: List<List<Text>>) -> Text {
   unicode.format_table([header] + rows, alignments)
 }
 
-fn counts_section(consultation: Consultation, themes: [Theme], answers: Answers?) -> Text {
+fn counts_section(
+  consultation: Consultation,
+  themes: [Theme],
+  answers: Answers?,
+  width: Width?,
+) -> Text {
   var header: List<Text> = [
     "theme",
     consultation.first_reader,
@@ -61,12 +68,12 @@ fn counts_section(consultation: Consultation, themes: [Theme], answers: Answers?
     row
   })
 
-  "# Respondents, out of {consultation.responses.size}\n\n" + table_of(header, rows)
+  wrap("# Respondents, out of {consultation.responses.size}\n\n", width) + table_of(header, rows)
 }
 
 fn word_total(count: Int) -> Text { count.with_noun("word", "words") }
 
-fn agreement_section(consultation: Consultation, themes: [Theme]) -> Text {
+fn agreement_section(consultation: Consultation, themes: [Theme], width: Width?) -> Text {
   header: List<Text> = [
     "theme",
     "both",
@@ -90,7 +97,7 @@ fn agreement_section(consultation: Consultation, themes: [Theme]) -> Text {
   })
 
   words = consultation.responses.sum(response => response.word_count())
-  "# Agreement, over {word_total(words)}\n\n" + table_of(header, rows)
+  wrap("# Agreement, over {word_total(words)}\n\n", width) + table_of(header, rows)
 }
 
 // Says where a passage starts, so that each reader can find it in their own file.
@@ -191,8 +198,8 @@ fn unmarked_section(consultation: Consultation, answers: Answers) -> Text {
 }
 
 // Each line begins with ?, # or >, so that the list decides nothing until it's edited.
-fn question(consultation: Consultation, response: Response, theme: Theme) -> Text {
-  var text = decisions.question_line(theme, response.name)
+fn question(consultation: Consultation, response: Response, theme: Theme, width: Width?) -> Text {
+  var text = ""
   for quotation in quotes.find(response, theme) {
     note = quotation_note(consultation, quotation)
     text.add("# {passage(consultation, response, quotation.span, note)}")
@@ -207,20 +214,26 @@ fn question(consultation: Consultation, response: Response, theme: Theme) -> Tex
     }
   }
 
-  text
+  // The ? line isn't wrapped, since its answer has to be read back from one line.
+  decisions.question_line(theme, response.name) + wrap(text, width)
 }
 
-fn questions_section(consultation: Consultation, themes: [Theme], answers: Answers) -> Text {
+fn questions_section(
+  consultation: Consultation,
+  themes: [Theme],
+  answers: Answers,
+  width: Width?,
+) -> Text {
   var blocks = List<Text>()
   for response in consultation.responses {
     for theme in themes {
       if answers.outcome(response, theme) == :open {
-        blocks.push("\n" + question(consultation, response, theme))
+        blocks.push("\n" + question(consultation, response, theme, width))
       }
     }
   }
 
-  "# Questions: {blocks.size} open\n" + blocks.join("")
+  wrap("# Questions: {blocks.size} open\n", width) + blocks.join("")
 }
 
 // `answers` is none if there's no decisions file, and then the report gives no final counts.
@@ -229,13 +242,14 @@ pub fn write(
   themes: [Theme],
   sections: [Section],
   answers: Answers? = none,
+  width: Width? = none,
 ) -> Text {
   paragraphs(sections.map(section => match section {
-    :counts => counts_section(consultation, themes, answers)
-    :agreement => agreement_section(consultation, themes)
-    :quotes => quotes_section(consultation, themes, answers)
-    :disagreements => disagreements_section(consultation, themes)
-    :unmarked => unmarked_section(consultation, answers else Answers())
-    :questions => questions_section(consultation, themes, answers else Answers())
+    :counts => counts_section(consultation, themes, answers, width)
+    :agreement => agreement_section(consultation, themes, width)
+    :quotes => wrap(quotes_section(consultation, themes, answers), width)
+    :disagreements => wrap(disagreements_section(consultation, themes), width)
+    :unmarked => wrap(unmarked_section(consultation, answers else Answers()), width)
+    :questions => questions_section(consultation, themes, answers else Answers(), width)
   }))
 }

@@ -93,3 +93,9 @@ test "a section with nothing in it says so" {
   expect section_of(each(choose_sections([])), []).ends_with("\n\nNone.\n")
   expect section_of(:questions, []) == "# Questions: 0 open\n"
 }
+
+test "the heading of a long list of questions is wrapped" {
+  consultation = consulted([(`{p>a<p}`, "a"); 100])
+  expect write(consultation, consultation.themes(), [:questions], width: 20)
+    .starts_with("# Questions: 100\n# open\n\n? \{p} 1.txt\n")
+}
