@@ -481,19 +481,23 @@ test "the settled report and its questions match the model" (
     == without_layout(expected_report(responses, rulings) + expected_questions(responses, rulings))
 }
 
-fn questions_left(consultation: Consultation, file: Str) -> Text {
+// Most generated lines would fit in a greater width.
+type NarrowWidth = Int where 20 <= it <= 40
+
+fn questions_left(consultation: Consultation, file: Str, width: NarrowWidth?) -> Text {
   found = settlement.settle(consultation.responses, decisions.parse(file))
   expect found.warnings.is_empty()
-  report.write(consultation, consultation.themes(), [:questions], found.answers)
+  report.write(consultation, consultation.themes(), [:questions], found.answers, width)
 }
 
 test "the list decides nothing unedited, and everything once it's answered" (
   drawn: Responses,
   accepted: (Topic?, Topic?),
+  width: NarrowWidth?,
 ) {
   consultation = typed_and_read(drawn.map(mended))
-  var list = report.write(consultation, consultation.themes(), [:questions])
-  expect questions_left(consultation, list) == list
+  var list = report.write(consultation, consultation.themes(), [:questions], none, width)
+  expect questions_left(consultation, list, width) == list
 
   for theme in Topic.all {
     is_yes = [accepted.0, accepted.1].any(each => each is some(topic) and is_under(topic, theme))
@@ -501,5 +505,48 @@ test "the list decides nothing unedited, and everything once it's answered" (
       list.replace("? \{{theme.label}}", "{if is_yes { "yes" } else { "no" }} \{{theme.label}}")
   }
 
-  expect questions_left(consultation, list) == "# Questions: 0 open\n"
+  expect questions_left(consultation, list, width) == "# Questions: 0 open\n"
+}
+
+// Returns a line's prefix, if it has one, and the words after it.
+fn prefix_and_words(line: Str) -> (Str, List<Str>) {
+  (marker, rest) = line.cut(' ')
+  if marker is ">" | "#" | "##" {
+    (marker, (rest else "").words().list())
+  } else {
+    ("", line.words().list())
+  }
+}
+
+test "wrapping a report changes only the layout of its long lines" (
+  drawn: Responses,
+  width: NarrowWidth,
+) {
+  consultation = typed_and_read(drawn.map(mended))
+  for section in report.Section.all {
+    plain = report.write(consultation, consultation.themes(), [section])
+    wrapped = report.write(consultation, consultation.themes(), [section], none, width)
+    var unread = wrapped.lines().reversed()
+    for at, line in plain.lines() {
+      is_row = section is :counts | :agreement and at > 0
+      if is_row or line.starts_with("?") or line.char_count() <= width {
+        expect unread.pop() == line
+        continue
+      }
+
+      (prefix, words) = prefix_and_words(line)
+      var found = List<Str>()
+      while found.size < words.size {
+        piece = unread.pop() else panic("the wrapped report ends early")
+        (its_prefix, its_words) = prefix_and_words(piece)
+        expect its_prefix == prefix
+        expect piece.char_count() <= width or its_words.size == 1
+        found.append(its_words)
+      }
+
+      expect found == words
+    }
+
+    expect unread.is_empty()
+  }
 }

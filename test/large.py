@@ -3,6 +3,7 @@
 import os
 import random
 import subprocess
+import textwrap
 from pathlib import Path
 
 RESPONSES = 1000
@@ -47,7 +48,8 @@ def printed(*options):
     return run.stdout.decode()
 
 
-blocks = printed().split("\n\n")
+report = printed()
+blocks = report.split("\n\n")
 rows = [line.split() for line in blocks[1].splitlines()[1:]]
 assert {row[0]: int(row[4]) for row in rows} == {t: len(found) for t, found in respondents.items()}
 
@@ -56,6 +58,15 @@ assert len(passages) > RESPONSES
 for heading, *lines in passages:
     quotation = "\n".join(line[2:] for line in lines)
     assert quotation in submitted[heading.split(",")[0]], heading
+
+# Python's own wrapping has to agree, on every line but the tables'.
+table_lines = set(blocks[1].splitlines() + blocks[3].splitlines())
+wrapper = textwrap.TextWrapper(width=30, break_long_words=False, break_on_hyphens=False)
+wrapped = []
+for line in report.splitlines():
+    wrapper.subsequent_indent = next((p for p in ("> ", "# ", "## ") if line.startswith(p)), "  ")
+    wrapped += [line] if not line or line in table_lines else wrapper.wrap(line)
+assert printed("--width", "30").splitlines() == wrapped
 
 # The readers answer yes to the questions on every other response, and no to the rest.
 accepted = set(list(submitted)[1::2])
