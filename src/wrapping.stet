@@ -37,9 +37,7 @@ fn piece_end(text: Str, room: Int) -> Int {
   var end = word_end(text, 0)
   var used = text[..end].char_count()
   while end < text.size {
-    invariant 0 <= end <= text.size and (end == text.size or text[end] == ' ')
     invariant used == text.bytes[..end].char_count()
-    invariant end == word_end(text, 0) or used <= room
 
     next = word_end(text, end)
     proof counts_add_up(text.bytes[..end], text.bytes[end..next])

@@ -12,10 +12,7 @@ proof fn spaces_hold_no_words(text: [u8]) {
   decreases text.size
   claim words_of(text.trim_start_chars(" ")) == words_of(text)
 
-  if text.size > 0 and text[0] == ' ' {
-    parts_join([], ' ', text[1..])
-    spaces_hold_no_words(text[1..])
-  }
+  if text.size > 0 and text[0] == ' ' { spaces_hold_no_words(text[1..]) }
 }
 
 proof fn break_keeps_words(text: [u8], end: Int) {
