@@ -65,6 +65,39 @@ response or both copies have the same stray closing tag, and then each such resp
 place of the report. It's 2 for a wrong option, input that can't be read or a fault in the decisions,
 and 3 if the report couldn't be written. A closed pipe, as with `| head`, gives 141.
 
+## Wrapping long lines
+For paper or email, `--width N` wraps every section to N characters, from 20 to 1000. It works with
+all the other options, and in the same way for a terminal, a file or a pipe.
+
+    tmp/themes sample/ana sample/ben --show quotes --theme shade --width 40
+
+That prints:
+
+    # Quotations
+
+    ## shade: 2 respondents
+
+    001.txt, line 2 (both readers, with
+      different extents)
+    > the only lot with trees. Please keep
+    > the oaks.
+
+    002.txt, line 1 (both readers; unclosed
+      mark)
+    > The bus stop on Elm [sic] is an oven
+    > in July.
+
+- Each Unicode code point counts as one character. A line that fits stays as it is, and lines are
+  never joined.
+- A longer line is broken at ordinary spaces, which are dropped there, and each line takes as much
+  as fits. A line that begins with `> `, `# ` or `## ` continues with the same prefix, and any other
+  with two spaces.
+- A stretch with no space, such as a web address or a sentence of Chinese, is never split. If it
+  can't fit, it has a line to itself and runs over.
+- The two tables aren't wrapped, though their headings are. Nor are warnings and error messages.
+- **A question's `?` line isn't wrapped,** so that a wrapped list can still be answered and passed
+  to `--decisions`.
+
 ## Settling the differences
 A question is a response and a theme that just one reader counted it for. Save the list outside the
 readers' folders, so that it isn't taken for a response:
@@ -171,10 +204,14 @@ These are proved for every input, apart from the parts that they call only teste
   it decides nothing unedited, and leaves nothing open once every `?` is answered.
 - **`--theme`** picks exactly the named themes and their subthemes, and refuses just a name that
   isn't among the themes.
+- **Wrapping a line changes only its layout.** A line that fits is left alone. A longer one becomes
+  lines with the right prefixes and the same words and figures in the same order, with none split,
+  lost or repeated. One of those runs over only if it has no space after its prefix. That each takes
+  as much as fits is only tested, as are choosing the lines to wrap and putting them back together.
 
-All of those stop at the values that the report is written from. Passing them from one step to the
-next in `main`, laying out and printing the report and the warnings, line numbers and exit codes are
-only tested:
+Apart from wrapping, those stop at the values that the report is written from. Passing them from one
+step to the next in `main`, laying out and printing the report and the warnings, line numbers and
+exit codes are only tested:
 - src/keystrokes.tests compares words, marks and warnings with an independent model. Its files are
   generated a character at a time, and it also tries a mark at every place in short texts. It
   checks that other line endings and invisible characters on blank lines change nothing.
@@ -184,7 +221,10 @@ only tested:
   it's quoted whole or refused.
 - src/model.tests compares whole reports with another, on responses that each reader has spaced,
   wrapped and tagged differently. It does so with generated decisions too, and reads each list of
-  questions back, both unedited and answered.
+  questions back, both unedited and answered, wrapped or not. It also checks that a wrapped report
+  differs from the plain one only in the layout of its long lines.
+- src/wrapping.tests compares the breaks in generated lines with a slow model's, and test/large.py
+  compares those in a whole report with Python's.
 - src/main.tests runs the command on simulated folders, some with generated names of backups, and
   test/ runs the built program, on up to a million words.
 
