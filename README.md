@@ -151,67 +151,71 @@ disagreements and the other four counts never change, since they measure the ind
   as a terminal shows it.
 
 ## What's proved and what's tested
-These are proved for every input, apart from the parts that they call only tested.
+The rules below are proved for every input. They rest on some steps that are only tested, which are
+listed after them.
 
-- **No response is left out, and no backup is counted.** Every name in either folder that isn't a
-  backup and doesn't begin with a dot becomes exactly one response, made from the text that was read
-  under that name. No other name does. That backups aren't read, and their warning, are only tested.
-- **Just the responses at fault are refused.** Two copies are accepted exactly when they have the
-  same words and paragraph breaks, spaces in the same places, where a line break counts as a space,
-  and no name for which both have a closing tag that closes no mark. If any copy is missing or isn't
-  accepted, the folders are refused and each such response is named. The rest of the message, with
-  its tag and line numbers, is only tested.
-- **Quotations are exact.** A copy's words spell out its whole file, less the tags, the backslash
-  of each escape and any lines with nothing visible, and with only the spacing tidied. Each space
-  or break ends a word. A quotation is an unbroken stretch of that text, in both readers' files,
-  except that a line break may become a space. Only text that stands between `{` and `>`, or `<` and
-  `}`, is ever taken for a tag. Which of those are tags, the themes that they name, and where a word
-  ends without a space are only tested. So it's only tested that a quotation starts and stops where
-  the reader's tags do. Stet's library is trusted to split text at line endings and spaces.
+- **No response is left out, and no backup is counted.** Every name in either folder becomes exactly
+  one response, made from the text read under that name, unless it's a backup or begins with a dot.
+- **Just the responses at fault are refused.** Two copies are accepted exactly when their words,
+  paragraph breaks and places of spaces match, and they share no stray closing tag. A line break
+  counts as a space. If any copy is missing or isn't accepted, the run is refused and each such
+  response is named.
+- **A quotation is an unbroken stretch of both readers' files,** once the tags and the backslash of
+  each escape are out. Apart from that, only spacing changes and lines with nothing visible are
+  dropped. Only text between `{` and `>`, or `<` and `}`, is ever taken for a tag. But that can be the
+  respondent's own text if the readers didn't escape it, and then the quotation lacks it, sometimes
+  with no warning.
 - **A mark runs between its own two tags.** A closing tag closes the latest open mark of its theme,
-  whatever other themes cross it. Every mark comes from the reader's tags, and every tag makes a
-  mark or is noted for a warning. A closing tag is noted as closing no mark just if it closes none. A
-  mark is unclosed just if nothing closes it, and then it ends where its paragraph does. Finding a
-  tag's place among the words is only tested, and that includes whether a mark has any words to hold.
+  whatever other themes cross it. A mark that nothing closes ends with its paragraph. Every mark
+  comes from the reader's tags, and every tag makes a mark or is noted for a warning.
 - **A response counts once.** It adds one to a theme's count if it has any mark of that theme or its
   subthemes, and otherwise nothing. A subtheme's `either` count is never above its theme's.
-- **The agreement figures leave unclosed marks out.** If only unclosed marks of a reader's give a
-  word a theme, the word is neither an agreement nor a disagreement on that theme. Each total is the
-  number of words of its kind, and together they count every word once. The percentage and kappa
-  follow their formulas, rounded down, so one disagreement rules out 100% and 1.00.
-- **No word goes missing.** The themes are exactly those that were marked and those above them, each
-  once. A theme's passages hold exactly the words that either reader gave it, each once, unless
-  the response is answered no for it, and then there are none. The unmarked passages hold exactly the
-  words that are quoted under no theme, and no two of them touch. The order of themes and responses
-  is only tested.
-- **Credit is fair.** Each passage says rightly who marked it and whether an unclosed mark was relied
-  on. It's credited to both readers only if both gave its theme to at least one of the same words.
-  It's cut between two neighbouring words just where one reader alone gave the theme to the first,
-  and the other alone to the second.
-- **Disagreements are complete and real.** Every word that only one reader gave a theme, unless it's
-  left out as above, is in a passage that names that theme and that reader. No other word is. That a
-  passage comes once and in one piece is only tested.
-- **A final count follows the decisions.** A response adds one to it just if both readers counted it
-  or its question is answered yes, and one to `open` just if its question has no answer. So `final`
-  is never below `both`, `final` and `open` together are never above `either`, and a subtheme's
-  `final` is never above its theme's. The answers are just those of the lines that name a question,
-  with each yes carried up and each no carried down.
-- **Just the decisions at fault are refused.** The lines that are named are exactly those that were
-  found malformed, have an unknown response, or name a question that's answered both ways. Reading a
-  line's text, and so which lines are skipped or malformed, is only tested, as are the warnings.
-- **"Marked here" is complete.** It has each theme of a reader's marks that hold a word of the
-  passage, once, and no other. The rest of the list of questions is only tested. That includes that
-  it decides nothing unedited, and leaves nothing open once every `?` is answered.
+- **The agreement figures leave unclosed marks out.** If a reader gave a word a theme only by an
+  unclosed mark, the word is neither an agreement nor a disagreement on that theme. Every word is
+  counted once, in the right total. The percentage and kappa follow their formulas, rounded down, so
+  one disagreement rules out 100% and 1.00.
+- **No word goes missing.** The themes are those that were marked and those above them, each once.
+  Each word that either reader gave a theme is quoted under it once, unless the response is answered
+  no for that theme. No other word is. The unmarked passages hold exactly the words that are quoted
+  under no theme.
+- **Credit is fair.** Each passage says rightly who marked it and whether it relies on an unclosed
+  mark. It's credited to both readers only if both gave its theme to at least one of the same words.
+  It's cut in two just where the theme passes from one reader alone to the other alone.
+- **Disagreements are complete and real.** Every word that only one reader gave a theme is in a
+  passage that names that theme and that reader, unless an unclosed mark leaves it out. No other word
+  is. That a passage comes once and in one piece is only tested.
+- **A final count follows the decisions.** `final` counts the responses that both readers counted or
+  that are answered yes, and `open` the questions with no answer. Only lines that name a question
+  answer anything, and each yes is carried up and each no down. So `final` is never below `both`,
+  `final` and `open` together are never above `either`, and a subtheme's `final` is never above its
+  theme's.
+- **Just the decisions at fault are refused.** The lines that are named are exactly those that are
+  malformed, have an unknown response, or name a question that's answered both ways.
+- **"Marked here" is complete.** It has each theme that the reader tagged on any word of the passage,
+  once, and no other.
 - **`--theme`** picks exactly the named themes and their subthemes, and refuses just a name that
   isn't among the themes.
-- **Wrapping a line changes only its layout.** A line that fits is left alone. A longer one becomes
-  lines with the right prefixes and the same words and figures in the same order, with none split,
-  lost or repeated. One of those runs over only if it has no space after its prefix. That each takes
-  as much as fits is only tested, as are choosing the lines to wrap and putting them back together.
+- **Wrapping a line changes only its layout.** A line that fits is left alone. A longer one keeps its
+  words in order, with none split, lost or repeated, and each part has the right prefix. A part runs
+  over only if it has no space after its prefix. A figure such as `10 000` is two words and can be
+  broken, even if the respondent typed a no-break space in it.
 
-Apart from wrapping, those stop at the values that the report is written from. Passing them from one
-step to the next in `main`, laying out and printing the report and the warnings, line numbers and
-exit codes are only tested:
+These steps are only tested:
+- **Finding words and tags.** Each space or break is proved to end a word. Where a word ends without
+  one, which bracketed text is a tag, and which words a tag stands between are only tested. So it
+  isn't proved that a quotation starts and stops where the reader's tags do, or that the right words
+  are compared. [REVIEWS.md](REVIEWS.md) has cases where this goes wrong.
+- **Reading a theme's name,** in a tag, a decision or `--theme`. That decides which spellings count
+  as one theme.
+- **Reading a line of the decisions,** and so which lines are skipped or malformed.
+- **The list of questions,** including that it decides nothing unedited, and leaves nothing open once
+  every `?` is answered.
+- **The rest of wrapping:** which lines are wrapped, that each takes as much as fits, and putting
+  them back together.
+- **Running the steps and printing the results:** passing each step's answer to the next, leaving
+  backups unread, the report's order and layout, messages, warnings, line numbers and exit codes.
+
+Stet's library is trusted to split text at line endings and spaces. The main tests are:
 - src/keystrokes.tests compares words, marks and warnings with an independent model. Its files are
   generated a character at a time, and it also tries a mark at every place in short texts. It
   checks that other line endings and invisible characters on blank lines change nothing.
