@@ -67,3 +67,82 @@ quotation with no warning.
    out with no warning.
 
 The five limits in README.md behave as it says. The owner has already accepted those.
+
+## 2027-01-07, second review, of f2e5674
+The code is as it was for the first review, and its findings aren't repeated. Three more bugs, two of
+them in English text, all seen in the built program. Unless two copies are given, both readers have
+the text shown.
+
+**Tried, with nothing else found:**
+- 600 generated consultations against a separate model of every line of the plain report. That adds
+  kappa, credit, disagreements, unmarked passages, each reader's line numbers under LF, CR and CRLF,
+  the warnings of unclosed marks and `--theme` to what the first review compared.
+- 144,677 characters, each in a theme's name, composed in the opening tag and decomposed in the closing
+  one. Every question was listed, answered and read back.
+- Options before and between the folders, folders given as `.` or with the same last name, empty
+  folders, a file for a folder, commas in `--theme`, a closed output, and a closed or full stderr.
+- One response with 20,000 marks that are unclosed, nested, inside one word or all in question: at
+  most 3 s. Time grows with the square, to 65 s for 80,000 marks with as many lines of decisions, but
+  no reader would make that many.
+
+### Bugs
+**1. An ellipsis typed as three full stops doesn't end a word.** That's how it's typed on a keyboard.
+
+    {parking>No spaces<parking}...{shade>trees are lovely<shade}
+
+- Right: `No spaces...` under parking and `trees are lovely` under shade. NOTES.md says that words
+  end "after a long dash or an ellipsis", and that a mark covers the words between its own ends
+  (rule 5). With `…`, the quotations end in the right places.
+- Seen, with no warning: `No spaces...trees` and `spaces...trees are lovely`.
+
+It also makes agreement where there's none. Ana has `{a>No spaces<a}...trees are lovely`, and Ben has
+`No spaces...{a>trees are lovely<a}`.
+
+- Right: 0% and two quotations, "ana only" and "ben only" (rules 9 and 10), as with `…`.
+- Seen: 25%, and one quotation by "both readers, with different extents".
+
+A long dash typed as `--` or as `―` (U+2015) gives the same wrong answers.
+
+**2. Wrapping a copy's lines breaks a tag whose name has a space.** Ben has this line, and Ana has it
+after `fold -s -w 46`, which ends her first line after `{bus `:
+
+    The plan says nothing of the fact that {bus stop>the shelter is gone<bus stop}.
+
+- Right: one respondent for `bus stop`, by both readers. README.md says "Names may have spaces", and
+  NOTES.md that "the wrapping of lines may differ". Neither says that a tag has to stay on one line.
+  With `bus-stop`, the same steps work.
+- Seen: no report, exit code 1, and `the texts differ: ana's line 1 has "{bus stop>the shelter is"
+  where ben's line 1 has "the shelter is gone."`. The message hides the line break, so the tag looks
+  correct.
+
+If both copies are wrapped alike, the run succeeds. With `⏎` for a line break,
+`{bus stop>No shelter.<bus⏎stop} I like the oaks.` is called unclosed, and its quotation has the
+closing tag and the oaks in it. `{bus⏎stop>No shelter.<bus⏎stop}` counts for nothing, with no warning.
+
+**3. A Turkish capital makes a second theme.** 1.txt has `{İmar>x<İmar}`, and 2.txt has `{imar>x<imar}`.
+The word means zoning, and `İ` is the capital of `i`.
+
+- Right: one row with two respondents. README.md says of names that "their case doesn't matter".
+- Seen, with no warning: two rows that look almost alike, `imar` and `i̇mar`, with one respondent each.
+
+`Işık` and `ışık` are two themes as well, though an owner could fairly accept that, since `I` is the
+capital of `i` in other languages.
+
+### For the owner to decide
+These follow README.md or NOTES.md, or aren't covered there, but could hurt a user.
+
+1. **Should a comma or an en dash with no space after it end a word?** With `,` or `–` in place of
+   `...` in bug 1, the quotations overlap and the agreement is 25% in the same way, with no warning.
+2. **Should a mark keep the punctuation that it begins with?** Where a word ends without a space, that
+   can go to the word before, with no warning. `宽度{b>.5米<b}` is quoted as `5米`, which is ten times the
+   figure. After `—`, `{b>’90s buses<b}` gives `90s buses`, and `{b>»mehr Busse«<b}` gives `mehr Busse«`.
+3. **Should `? yes {a} 1.txt` get a warning?** A reader who types the answer after the `?`, and not
+   over it, has the line skipped. The final count is 0, and only the count of open questions shows it.
+4. **Should the two ways to store an accent match?** They do in a theme's name. In the text, `é`
+   against `e` and U+0301 stops the report with `ana's line 1 has "café x" where ben's line 1 has
+   "café x"`. In a file's name, it says both that Ana has no copy of `é.txt` and that Ben has none.
+   Neither message shows what to mend.
+5. **Should a line with only `>` end a paragraph?** It does in a forwarded email. In
+   `> {a>one⏎>⏎> two`, the unclosed mark runs on through `two`, and each `>` counts as a word.
+6. **Should one file in both folders be refused, as one folder given twice is?** If Ben's 1.txt is a
+   hard link to Ana's, it gets 100% and a kappa of 1.00, with no warning.
