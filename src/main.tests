@@ -937,3 +937,80 @@ test "a file's name that only looks like a question is wrapped" with scenarios {
       == "# Unmarked passages\n\n? \{parking} late\n  reply, line 1\n  (whole response)\n> No.\n"
   })
 }
+
+// Both readers have the same copy of each response, and they're named 1.txt, 2.txt and so on.
+fn with_agreed(copies: [Text], scene: fn()) {
+  names = List.filled_by(copies.size, at => "{at + 1}.txt")
+  responses = List.filled_by(copies.size, at => (names[at][..], copies[at][..], copies[at][..]))
+  with_responses(responses, scene)
+}
+
+test "a quotation stops at an ellipsis or a long dash, however it was typed" with scenarios {
+  copies: List<Text> = [
+    `{parking>No spaces<parking}...{shade>trees are lovely<shade}`,
+    `{parking>The lot is full<parking}--{shade>keep the oaks<shade}―{parking>meters too<parking}`
+      + `....{shade>5 elms<shade}`,
+  ]
+  with_agreed(copies, () => {
+    expect run_command("ana ben --show quotes") == CommandResult {
+      stdout: """
+        # Quotations
+
+        ## parking: 2 respondents
+
+        1.txt, line 1 (both readers)
+        > No spaces...
+
+        2.txt, line 1 (both readers)
+        > The lot is full--
+
+        2.txt, line 1 (both readers)
+        > meters too....
+
+        ## shade: 2 respondents
+
+        1.txt, line 1 (both readers)
+        > trees are lovely
+
+        2.txt, line 1 (both readers)
+        > keep the oaks―
+
+        2.txt, line 1 (both readers)
+        > 5 elms
+
+        """,
+    }
+  })
+}
+
+test "readers who mark opposite sides of an ellipsis don't agree" with scenarios {
+  rest = "\n\nwell-known 1.5 so..on fee--$500\n"
+  ana = `{parking>No spaces<parking}...trees are lovely` + rest
+  ben = `No spaces...{parking>trees are lovely<parking}` + rest
+  with_copies(ana, ben, () => {
+    expect run_command("ana ben --show agreement --show quotes --show unmarked") == CommandResult {
+      stdout: """
+        # Agreement, over 10 words
+
+        theme    both  ana only  ben only  left out  agreement  kappa
+        parking     0         2         3         0         0%  -0.32
+
+        # Quotations
+
+        ## parking: 1 respondent
+
+        1.txt, line 1 (ana only)
+        > No spaces...
+
+        1.txt, line 1 (ben only)
+        > trees are lovely
+
+        # Unmarked passages
+
+        1.txt, line 3 (5 words)
+        > well-known 1.5 so..on fee--$500
+
+        """,
+    }
+  })
+}
