@@ -14,12 +14,14 @@ table Glyph    | text: Str  | kind: Kind {
   han          | "停"       | :ideograph
   kana         | "の"       | :ideograph
   apostrophe   | "’"        | :closing
+  full_stop    | "."        | :closing
   hyphen       | "-"        | :symbol
   open_brace   | `{`        | :opening
   close_brace  | `}`        | :closing
   backslash    | `\`        | :symbol
   emoji        | "🌳"       | :symbol
   long_dash    | "—"        | :dash
+  bar          | "―"        | :dash
   ellipsis     | "…"        | :dash
   space        | " "        | :space
   tab          | "\t"       | :space
@@ -62,21 +64,45 @@ fn paragraph_end(keys: [Key], from: Int) -> Int {
   keys.size
 }
 
+// The glyphs before a key, and those from it on. Tags don't come between them.
+fn glyphs_around(keys: [Key], at: Int) -> (List<Key>, List<Key>) {
+  (keys[..at].filter(key => key is :glyph(_)), keys[at..].filter(key => key is :glyph(_)))
+}
+
+// What a hyphen or a full stop is depends on its neighbours.
+fn kind_at(keys: [Key], at: Int) -> Kind? {
+  key = keys[at]
+  if key is not :glyph(:hyphen | :full_stop) { return key.kind() }
+
+  (before, after) = glyphs_around(keys, at)
+  run = [before.reversed(), after].sum(side => side.find_where(each => each != key) else side.size)
+  if run >= (if key == :glyph(:hyphen) { 2 } else { 3 }) { return :dash }
+
+  is_decimal_point = after.get(1) == Key.glyph(:digit)
+    and keys[..at].find_last_where(each => each is :glyph(_)) is some(previous)
+    and kind_at(keys, previous) == :dash
+  if is_decimal_point { :symbol } else { key.kind() }
+}
+
+fn kinds_in(keys: [Key], start: Int, end: Int) -> List<Kind> {
+  List.filled_by(end - start, at => start + at).filter_map(at => kind_at(keys, at))
+}
+
 // Whether the key at `at` starts a new word, after the one whose keys are at `word`.
 fn starts_word(keys: [Key], word: [Int], at: Int) -> Bool {
   if keys[word[0]..at].any(key => key.is_spacing()) { return true }
 
-  before = keys[..at].filter_map(key => key.kind())
+  before = kinds_in(keys, 0, at)
   if before.last_where(kind => kind is :letter | :ideograph | :space | :newline)
       is not some(:letter | :ideograph) {
     return false
   }
 
   if before.last_where(kind => kind != :closing) is some(:ideograph | :dash) {
-    return keys[at].kind() is not some(:closing | :dash)
+    return kind_at(keys, at) is not some(:closing | :dash)
   }
 
-  after = keys[at..].filter_map(key => key.kind())
+  after = kinds_in(keys, at, keys.size)
   before.last() != :opening and after.first_where(kind => kind != :opening) == :ideograph
 }
 
@@ -182,6 +208,22 @@ test "a mark's ends may stand anywhere in any short text" {
         text[..start] + [Key.open(:p)] + text[start..end] + [Key.close(:p)] + text[end..]
       )
     }
+  }
+}
+
+// Nor do they often have a run of hyphens or full stops.
+test "hyphens and full stops may come in any order between two words" {
+  glyphs: List<Glyph> = [:full_stop, :hyphen, :ellipsis, :digit]
+  between = List.filled_by(5, _ => Key.glyph(each(glyphs)))
+  first = Key.glyph(each(Glyph.small, Glyph.han))
+  for cut in 0..=between.size {
+    check_reading(
+      [Key.open(:p), first]
+        + between[..cut]
+        + [Key.close(:p)]
+        + between[cut..]
+        + [Key.glyph(:digit)]
+    )
   }
 }
 

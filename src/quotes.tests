@@ -99,3 +99,36 @@ test "a passage may end with any symbol or closing punctuation, wherever a word 
     expect_quoted_whole("", "{word}{c}", after)
   }
 }
+
+// Ana marks the text before a divider and Ben the text after it, so they have nothing in common.
+fn expect_no_word_shared(before: Str, divider: Str, after: Str) {
+  ana = "\{p>{before}<p}{divider}{after}"
+  ben = "{before}{divider}\{p>{after}<p}"
+  expect quoted(ana, ben) == [("{before}{divider}", :first, false), ("{after}", :second, false)]
+}
+
+table Divider | text: Str {
+  long_dash   | "—"
+  bar         | "―"
+  hyphens     | "--"
+  more_dashes | "---"
+  ellipsis    | "…"
+  full_stops  | "..."
+  more_stops  | "...."
+}
+
+fn letters_and_digits(drawn: [Char]) -> Text {
+  drawn.filter(c => unicode.is_letter(c) or unicode.is_digit(c)).map(c => "{c}").join("")
+}
+
+test "marks on opposite sides of a divider share no word" (
+  before: List<Char>,
+  dividers: List<Divider>,
+  after: List<Char>,
+) {
+  expect_no_word_shared(
+    letters_and_digits(before) + each("a", "5", "停"),
+    dividers.map(divider => divider.text).join("") + each(Divider.all).text,
+    each("a", "5", "停") + letters_and_digits(after),
+  )
+}
