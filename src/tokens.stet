@@ -12,30 +12,48 @@ fn is_word_by_itself(c: Char) -> Bool {
   is_letter_or_digit(c) and unicode.script(c) is :han | :hiragana | :katakana
 }
 
-fn is_dash(c: Char) -> Bool { c is '—' | '…' }
+// Whether the byte at `at` is part of a repeated character, of which `shortest` has enough.
+fn is_in_repeat(run: Str, at: Int, shortest: Str) -> Bool {
+  reach = shortest.size - 1
+  run.bytes[max(at - reach, 0)..min(at + reach + 1, run.size)].contains(shortest)
+}
+
+// Whether the character at `at` ends a word with no space after it, as a long dash does.
+fn is_divider(run: Str, at: Int, c: Char) -> Bool {
+  match c {
+    '.' => is_in_repeat(run, at, "...")
+    '-' => is_in_repeat(run, at, "--")
+    else => c is '—' | '―' | '…'
+  }
+}
 
 fn is_opening(c: Char) -> Bool {
   unicode.category(c) is :open_punctuation | :initial_punctuation
 }
 
 // What can only belong to the text before it. A sign such as $ or - may belong to the text after.
-fn is_closing(c: Char) -> Bool {
-  is_dash(c)
+fn is_closing(run: Str, at: Int, c: Char) -> Bool {
+  is_divider(run, at, c)
     or ".,;:!?。、．，；：！？・،؛؟।".chars.has(c)
     or unicode.category(c) is :close_punctuation | :final_punctuation | :format
     or unicode.category(c) is :nonspacing_mark | :spacing_mark | :enclosing_mark
 }
 
+// As in "near—.5 miles". The last of the full stops in "near...5 miles" isn't one.
+fn is_decimal_point(run: Str, at: Int) -> Bool {
+  previous = run[..at].chars.last() else return false
+  is_divider(run, at - previous.utf8_size(), previous)
+    and not is_divider(run, at, '.')
+    and run[at + 1..].chars.first().map(unicode.is_digit) == true
+}
+
 // Whether the character at `at` stays with a word that's complete, or else begins the next one.
 fn stays_behind(run: Str, at: Int, c: Char) -> Bool {
-  next = run[at + c.utf8_size()..].chars.first()
   match c {
     // A straight quote may open or close, so what follows it decides.
-    '"' | '\'' => next.map(is_closing) else true
-    // This is a decimal point, as in "near—.5 miles".
-    '.' if next.map(unicode.is_digit) == true and run[..at].chars.last().map(is_dash) == true =>
-      false
-    else => is_closing(c)
+    '"' | '\'' => run[at + 1..].chars.first().map(next => is_closing(run, at + 1, next)) else true
+    '.' => not is_decimal_point(run, at)
+    else => is_closing(run, at, c)
   }
 }
 
@@ -60,7 +78,7 @@ fn split_run(run: Str) -> List<Str> {
     }
 
     has_letters = has_letters or is_letter_or_digit(c)
-    is_complete = has_letters and (is_dash(c) or is_word_by_itself(c))
+    is_complete = has_letters and (is_divider(run, at, c) or is_word_by_itself(c))
   }
 
   words.push(run[start..])
