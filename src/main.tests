@@ -1014,3 +1014,79 @@ test "readers who mark opposite sides of an ellipsis don't agree" with scenarios
     }
   })
 }
+
+test "a tag is read whole when one copy's line is wrapped inside it" with scenarios {
+  ben = "The plan says nothing of the fact that \{bus stop>the shelter is gone<bus stop}.\n"
+    + "Thank you.\n"
+  with_copies(ben.replace("\{bus ", "\{bus \n"), ben, () => {
+    expect run_command("ana ben --show counts --show quotes --show unmarked") == CommandResult {
+      stdout: """
+        # Respondents, out of 1
+
+        theme     ana  ben  both  either
+        bus stop    1    1     1       1
+
+        # Quotations
+
+        ## bus stop: 1 respondent
+
+        1.txt, line 2 for ana and 1 for ben (both readers)
+        > the shelter is gone.
+
+        # Unmarked passages
+
+        1.txt, line 1 (8 words)
+        > The plan says nothing of the fact that
+
+        1.txt, line 3 for ana and 2 for ben (2 words)
+        > Thank you.
+
+        """,
+    }
+  })
+}
+
+test "a tag or an escape may be wrapped in both copies, but only inside a name" with scenarios {
+  copies: List<Text> = [
+    "Sadly, \{bus\r\n\tstop>no shelter.<bus\r\nstop} I like \{shade>the oaks.\r\n",
+    "Write \{\\bus\nstop> or \{bus\n> or \{bus\n\nstop> here.\n",
+  ]
+  with_agreed(copies, () => {
+    expect run_command("ana ben --show quotes --show unmarked") == CommandResult {
+      stdout: """
+        # Quotations
+
+        ## bus stop: 1 respondent
+
+        1.txt, line 2 (both readers)
+        > no shelter.
+
+        ## shade: 1 respondent
+
+        1.txt, line 3 (both readers; unclosed mark)
+        > the oaks.
+
+        # Unmarked passages
+
+        1.txt, line 1 (1 word)
+        > Sadly,
+
+        1.txt, line 3 (2 words)
+        > I like
+
+        2.txt, line 1 (whole response)
+        > Write \{bus
+        > stop> or \{bus
+        > > or \{bus
+        >
+        > stop> here.
+
+        """,
+      stderr: """
+        themes: warning: ana/1.txt:3: \{shade> is never closed, so it ends with its paragraph
+        themes: warning: ben/1.txt:3: \{shade> is never closed, so it ends with its paragraph
+
+        """,
+    }
+  })
+}
