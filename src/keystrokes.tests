@@ -1,7 +1,7 @@
 // Compares a reading with a slow, plain model, on files that are generated a character at a time,
 // with tags anywhere. The model follows NOTES.md, and shares no code with the program.
 import unicode
-import ./reading { Reading }
+import ./reading { Mark, Reading }
 import ./words { Word }
 
 type Kind = letter | ideograph | opening | closing | symbol | dash | space | newline
@@ -31,16 +31,27 @@ table Glyph    | text: Str  | kind: Kind {
   windows_line | "\r\n"     | :newline
 }
 
-type Topic = p | q
-type Key = glyph(Glyph) | open(Topic) | close(Topic)
+table Topic | label: Str {
+  p         | "p"
+  q         | "q r s"
+}
+
+// What a tag has for each space in its name.
+table Wrap | text: Str {
+  unbroken | " "
+  bare     | "\n"
+  indented | " \t\r\n\t "
+}
+
+type Key = glyph(Glyph) | open(Topic, Wrap) | close(Topic, Wrap)
 type Keys = List<Key> where it.size <= 24
 
 fn typed(keys: [Key]) -> Text {
   keys
     .map(key => match key {
       :glyph(glyph) => "{glyph.text}"
-      :open(topic) => "\{{topic.name}>"
-      :close(topic) => "<{topic.name}}"
+      :open(topic, wrap) => "\{{topic.label.replace(" ", wrap.text)}>"
+      :close(topic, wrap) => "<{topic.label.replace(" ", wrap.text)}}"
     })
     .join("")
 }
@@ -52,7 +63,7 @@ fn Key.kind(self) -> Kind? {
 fn Key.is_letter(self) -> Bool { @kind() is some(:letter | :ideograph) }
 fn Key.is_spacing(self) -> Bool { @kind() is some(:space | :newline) }
 
-fn line_of(keys: [Key], at: Int) -> Int { 1 + keys[..at].count(key => key.kind() == :newline) }
+fn line_of(keys: [Key], at: Int) -> Int { 1 + typed(keys[..at]).count("\n") }
 
 // Returns the line break that ends the first blank line after `from`, or else the end of the file.
 fn paragraph_end(keys: [Key], from: Int) -> Int {
@@ -120,7 +131,7 @@ fn words_of(keys: [Key]) -> List<List<Int>> {
 
 fn gap_between(keys: [Key], from: Int, to: Int) -> Str {
   if paragraph_end(keys, from) < to { return "paragraph" }
-  if line_of(keys, from) < line_of(keys, to) { return "line" }
+  if keys[from..to].any(key => key.kind() == :newline) { return "line" }
   if keys[from..to].any(key => key.is_spacing()) { "space" } else { "nothing" }
 }
 
@@ -136,9 +147,8 @@ fn expected_words(keys: [Key]) -> List<Text> {
 fn closed_at(keys: [Key], topic: Topic, start: Int) -> Int? {
   for end in start..keys.size {
     part = keys[start..end + 1]
-    if part.count(key => key == :open(topic)) == part.count(key => key == :close(topic)) {
-      return end
-    }
+    opened = part.count(key => key is :open(named, _) and named == topic)
+    if opened == part.count(key => key is :close(named, _) and named == topic) { return end }
   }
 
   none
@@ -161,20 +171,22 @@ fn expected_marks_and_slips(keys: [Key]) -> List<Text> {
   var found = List<Text>(), used = List<Int>()
   for at, key in keys {
     line = line_of(keys, at)
-    if key is :close(topic) and not used.has(at) { found.push("{topic.name} unopened at {line}") }
+    if key is :close(topic, _) and not used.has(at) {
+      found.push("{topic.label} unopened at {line}")
+    }
 
-    :open(topic) = key else continue
+    :open(topic, _) = key else continue
     end = closed_at(keys, topic, at)
     held = words_between(keys, at, end else paragraph_end(keys, at))
     if held.last() is some(last) {
-      found.push("{topic.name} {held[0]}..{last + 1}, closed: {end is not none}")
+      found.push("{topic.label} {held[0]}..{last + 1}, closed: {end is not none}")
     }
 
     match end {
-      none => found.push("{topic.name} unclosed at {line}")
+      none => found.push("{topic.label} unclosed at {line}")
       some(closing) => {
         used.push(closing)
-        if held.is_empty() { found.push("{topic.name} empty at {line}") }
+        if held.is_empty() { found.push("{topic.label} empty at {line}") }
       }
     }
   }
@@ -197,16 +209,17 @@ fn check_reading(keys: [Key]) {
 
 test "a file's words, marks and warnings match the model" (keys: Keys) { check_reading(keys) }
 
+fn tags_of(topic: Topic) -> (Key, Key) { (:open(topic, :bare), :close(topic, :bare)) }
+
 // Generated files seldom have a blank line or both of a mark's tags in one word, so this tries all.
 test "a mark's ends may stand anywhere in any short text" {
   glyphs: List<Glyph> = [:small, :han, :hyphen, :open_brace, :long_dash, :space, :line_feed]
   text = List.filled_by(4, _ => Key.glyph(each(glyphs)))
+  (opening, closing) = tags_of(each(Topic.all))
   for start in 0..=text.size {
-    check_reading(text[..start] + [Key.open(:p)] + text[start..])
+    check_reading(text[..start] + [opening] + text[start..])
     for end in start..=text.size {
-      check_reading(
-        text[..start] + [Key.open(:p)] + text[start..end] + [Key.close(:p)] + text[end..]
-      )
+      check_reading(text[..start] + [opening] + text[start..end] + [closing] + text[end..])
     }
   }
 }
@@ -216,13 +229,10 @@ test "hyphens and full stops may come in any order between two words" {
   glyphs: List<Glyph> = [:full_stop, :hyphen, :ellipsis, :digit]
   between = List.filled_by(5, _ => Key.glyph(each(glyphs)))
   first = Key.glyph(each(Glyph.small, Glyph.han))
+  (opening, closing) = tags_of(:p)
   for cut in 0..=between.size {
     check_reading(
-      [Key.open(:p), first]
-        + between[..cut]
-        + [Key.close(:p)]
-        + between[cut..]
-        + [Key.glyph(:digit)]
+      [opening, first] + between[..cut] + [closing] + between[cut..] + [Key.glyph(:digit)]
     )
   }
 }
@@ -260,4 +270,53 @@ test "a line is blank whatever invisible characters it holds" {
       expect Reading.parse("\{p> {c}\na\n{c}<p}") == Reading.parse("\{p>\na\n<p}")
     }
   }
+}
+
+// These make tags, escapes, and text that's nearly one or the other.
+table Start | text: Str {
+  opening   | `{`
+  closing   | "<"
+  escaped   | `{\`
+  doubled   | `<\\`
+  letter    | "a"
+}
+
+table Middle | text: Str {
+  letter     | "p"
+  space      | " "
+  two_words  | "q r"
+  slash      | "/"
+}
+
+table End | text: Str {
+  opening | ">"
+  closing | "}"
+  space   | " "
+}
+
+data Phrase { start: Start, middle: List<Middle>, end: End }
+
+fn Phrase.name(self) -> Text { @middle.map(part => part.text).join("") }
+
+fn Phrase.with_name(self, name: Str) -> Text { "{@start.text}{name}{@end.text}" }
+
+// Leaves out the line numbers, and takes a line break between words for a space.
+fn meaning(text: Str) -> (List<Word>, List<Mark>, List<Text>) {
+  reading = Reading.parse(text)
+  words = reading.words.map(word => {
+    Word { text: word.text, gap: if word.gap == :line { :space } else { word.gap }, line: 1 }
+  })
+
+  (words, reading.marks, reading.slips.map(slip => "{slip.kind.name} {slip.theme}").sorted())
+}
+
+test "a file means the same wherever its lines are wrapped" (
+  phrases: List<Phrase>,
+  wraps: List<Wrap>,
+) {
+  parts = phrases.map(phrase => phrase.with_name(phrase.name())).join("").words().list()
+  var wrapped = ""
+  for at, part in parts { wrapped.add(part + (wraps.get(at) else :bare).text) }
+
+  expect meaning(wrapped) == meaning(parts.join(" "))
 }
