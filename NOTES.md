@@ -28,6 +28,7 @@
     split, lost or repeated.
 14. A line that already fits the width is left alone.
 15. Marks on opposite sides of an ellipsis or a long dash between letters or digits share no word.
+16. A tag means the same wherever its line is wrapped at a space.
 
 ## Other rules
 - Only a blank line ends a paragraph, and a single line break doesn't.
@@ -67,6 +68,10 @@
   where that tag closes nothing. If the texts also differ, it says only that.
 - A tag's name can't begin or end with a space, or hold any of `{}<>`. A mistyped tag is text, so it
   shows up as a difference between the copies.
+- Inside a tag's name, a line break with any spaces or tabs around it counts as one space. It's part
+  of the tag, so it separates no words and isn't quoted. No tag crosses a blank line. An escape works
+  across a line break too, and that break stays in the text.
+- A line number is that of the line of the file where the word or the tag begins.
 - A line ends with LF, CR, or LF after any number of CRs. Unicode's line separator ends a line too,
   and its paragraph separator a paragraph, but they add nothing to line numbers. A form feed is a
   space.

@@ -1,5 +1,6 @@
-// Strips the tags from a line. A mark opens with the tag `{parking>` and closes with `<parking}`.
-// Anything else is the respondent's text, so ordinary brackets need no special care.
+// Strips the tags from a paragraph, whose lines are joined by LF. A mark opens with the tag
+// `{parking>` and closes with `<parking}`. Anything else is the respondent's text, so ordinary
+// brackets need no special care.
 import unicode
 import ./theme { Theme }
 
@@ -8,16 +9,28 @@ pub table Side | first: u8 | last: u8 {
   close        | '<'       | '}'
 }
 
-// `offset` is where the tag stood, in bytes of the stripped text.
-pub data Tag { side: Side, theme: Theme, offset: Size }
+// `offset` is where the tag stood, in bytes of the stripped text. `line_index` is the line of the
+// paragraph where it begins, counted from 0.
+pub data Tag { side: Side, theme: Theme, offset: Size, line_index: Size = 0 }
 
-pub data StrippedLine { text: Text, tags: List<Tag> }
+// `line_starts` has the offset in `text` of each of the paragraph's lines after the first. A line
+// break inside a tag goes with the tag, so `text` may have fewer lines.
+pub data Stripped { text: Text, tags: List<Tag>, line_starts: List<Size> = [] }
+
+// Which of the paragraph's lines had the byte at this offset of the stripped text.
+pub fn Stripped.line_index(self, offset: Int) -> Size {
+  @line_starts.partition_point(start => start <= offset)
+}
 
 pub const delimiters = ascii_set(`{}<>`)
+const tag_or_line_break = ascii_set("\{<\n")
 
 // Something shaped like a tag, which takes up `size` bytes. If it's escaped, as in `{\parking>`,
 // it's part of the respondent's text.
 data Candidate { side: Side, theme: Theme, size: Size, is_escaped: Bool }
+
+// An editor may wrap a line inside a name, and indent the rest of it.
+fn unwrapped(name: Str) -> Text { name.split('\n').map(unicode.trim).join(" ") }
 
 fn candidate_at_start(text: Str) -> Candidate? {
   // Nothing but a name between a tag's two ends is ever taken for a tag.
@@ -39,55 +52,63 @@ fn candidate_at_start(text: Str) -> Candidate? {
 
   Candidate {
     side,
-    theme: try Theme.parse(name),
+    theme: try Theme.parse(unwrapped(name)),
     size: inside.size + 2,
     is_escaped: name != inside,
   }
 }
 
-spec fn candidate_at(line: Str, at: Int) -> Candidate? {
-  if line.get(at) is some('\{' | '<') { candidate_at_start(line[at..]) } else { none }
+spec fn candidate_at(paragraph: Str, at: Int) -> Candidate? {
+  if paragraph.get(at) is some('\{' | '<') { candidate_at_start(paragraph[at..]) } else { none }
 }
 
-// Every byte of the line from `at` on, except for the tags and the backslash of each escape.
-spec fn text_from(line: Str, at: Int) -> [u8] {
-  decreases line.size - at
+// Every byte of the paragraph from `at` on, except for the tags and the backslash of each escape.
+spec fn text_from(paragraph: Str, at: Int) -> [u8] {
+  decreases paragraph.size - at
 
-  byte = line.get(at) else return []
-  found = candidate_at(line, at) else return [byte] + text_from(line, at + 1)
-  if found.is_escaped { [byte] + text_from(line, at + 2) } else { text_from(line, at + found.size) }
+  byte = paragraph.get(at) else return []
+  found = candidate_at(paragraph, at) else return [byte] + text_from(paragraph, at + 1)
+  if found.is_escaped {
+    [byte] + text_from(paragraph, at + 2)
+  } else {
+    text_from(paragraph, at + found.size)
+  }
 }
 
 // The side and the theme of each tag from `at` on.
-spec fn tags_from(line: Str, at: Int) -> [(Side, Theme)] {
-  decreases line.size - at
+spec fn tags_from(paragraph: Str, at: Int) -> [(Side, Theme)] {
+  decreases paragraph.size - at
 
-  if not 0 <= at < line.size { return [] }
+  if not 0 <= at < paragraph.size { return [] }
 
-  found = candidate_at(line, at) else return tags_from(line, at + 1)
-  if found.is_escaped { return tags_from(line, at + 2) }
+  found = candidate_at(paragraph, at) else return tags_from(paragraph, at + 1)
+  if found.is_escaped { return tags_from(paragraph, at + 2) }
 
-  [(found.side, found.theme)] + tags_from(line, at + found.size)
+  [(found.side, found.theme)] + tags_from(paragraph, at + found.size)
 }
 
 pub spec fn listed(tags: [Tag]) -> [(Side, Theme)] { tags.map(tag => (tag.side, tag.theme)) }
 
-pub fn strip(line: Str) -> StrippedLine {
-  claim result.text.bytes == text_from(line, 0)
-  claim listed(result.tags) == tags_from(line, 0)
+pub fn strip(paragraph: Str) -> Stripped {
+  claim result.text.bytes == text_from(paragraph, 0)
+  claim listed(result.tags) == tags_from(paragraph, 0)
 
-  var text = "", tags = List<Tag>(), rest = line
-  while rest.bytes.find_in(delimiters) is some(at) {
-    invariant rest.size <= line.size and rest.bytes == line.bytes[line.size - rest.size..]
-    invariant text.bytes + text_from(line, line.size - rest.size) == text_from(line, 0)
-    invariant listed(tags) + tags_from(line, line.size - rest.size) == tags_from(line, 0)
+  var text = "", tags = List<Tag>(), line_starts = List<Size>(), rest = paragraph
+  while rest.bytes.find_in(tag_or_line_break) is some(at) {
+    invariant rest.size <= paragraph.size
+      and rest.bytes == paragraph.bytes[paragraph.size - rest.size..]
+    invariant text.bytes + text_from(paragraph, paragraph.size - rest.size)
+      == text_from(paragraph, 0)
+    invariant listed(tags) + tags_from(paragraph, paragraph.size - rest.size)
+      == tags_from(paragraph, 0)
 
-    proof plain_text_is_kept(line, line.size - rest.size, line.size - rest.size + at)
+    proof plain_text_is_kept(paragraph, paragraph.size - rest.size, paragraph.size - rest.size + at)
     text.add(rest[..at])
     rest = rest[at..]
     match candidate_at_start(rest) {
       none => {
         text.add(rest[..1])
+        if rest[0] == '\n' { line_starts.push(text.size) }
         rest = rest[1..]
       }
       some(found) if found.is_escaped => {
@@ -95,23 +116,25 @@ pub fn strip(line: Str) -> StrippedLine {
         rest = rest[2..]  // This drops one backslash.
       }
       some(found) => {
-        tags.push(Tag { side: found.side, theme: found.theme, offset: text.size })
+        line_index = line_starts.size
+        tags.push(Tag { side: found.side, theme: found.theme, offset: text.size, line_index })
+        line_starts.grow_by(rest[..found.size].count("\n"), text.size)
         rest = rest[found.size..]
       }
     }
   }
 
-  proof plain_text_is_kept(line, line.size - rest.size, line.size)
+  proof plain_text_is_kept(paragraph, paragraph.size - rest.size, paragraph.size)
   text.add(rest)
-  StrippedLine { text, tags }
+  Stripped { text, tags, line_starts }
 }
 
-proof fn plain_text_is_kept(line: Str, start: Int, end: Int) {
-  require 0 <= start <= end <= line.size
-  require every at in start..end { line[at] is not '\{' | '<' }
+proof fn plain_text_is_kept(paragraph: Str, start: Int, end: Int) {
+  require 0 <= start <= end <= paragraph.size
+  require every at in start..end { paragraph[at] is not '\{' | '<' }
   decreases end - start
-  claim text_from(line, start) == line.bytes[start..end] + text_from(line, end)
-  claim tags_from(line, start) == tags_from(line, end)
+  claim text_from(paragraph, start) == paragraph.bytes[start..end] + text_from(paragraph, end)
+  claim tags_from(paragraph, start) == tags_from(paragraph, end)
 
-  if start < end { plain_text_is_kept(line, start + 1, end) }
+  if start < end { plain_text_is_kept(paragraph, start + 1, end) }
 }

@@ -1,7 +1,7 @@
 import ./helpers { named }
 
 test "tags are stripped, and their places are kept" {
-  expect strip(`No {parking>cars, {Street Trees>más<parking} oaks<street trees}.`) == StrippedLine {
+  expect strip(`No {parking>cars, {Street Trees>más<parking} oaks<street trees}.`) == Stripped {
     text: "No cars, más oaks.",
     tags: [
       Tag { side: :open, theme: named("parking"), offset: 3 },
@@ -14,7 +14,7 @@ test "tags are stripped, and their places are kept" {
 
 test "a tag's name may be long, and in any script" {
   name = each("Árboles/sombra", "停车", "7", "walking, cycling & buses/children's routes to school")
-  expect strip("\{{name}>a<{name}}") == StrippedLine {
+  expect strip("\{{name}>a<{name}}") == Stripped {
     text: "a",
     tags: [
       Tag { side: :open, theme: named(name), offset: 0 },
@@ -32,7 +32,7 @@ test "a respondent's own brackets are text" {
     `{> <} {/> {a/> {\> {`,
     `:\ <`,
   )
-  expect strip(line) == StrippedLine { text: line, tags: [] }
+  expect strip(line) == Stripped { text: line, tags: [] }
 }
 
 test "a tag may touch the respondent's own brackets" {
@@ -42,8 +42,7 @@ test "a tag may touch the respondent's own brackets" {
 }
 
 test "a backslash turns a tag into text" {
-  expect strip(`{\cost>benefit<\x} {\\a>`)
-    == StrippedLine { text: `{cost>benefit<x} {\a>`, tags: [] }
+  expect strip(`{\cost>benefit<\x} {\\a>`) == Stripped { text: `{cost>benefit<x} {\a>`, tags: [] }
 }
 
 table Piece   | text: Str {

@@ -1,9 +1,10 @@
 // Splits a line into words. Punctuation stays with the word that it touches.
 import unicode
 
-// One word of a line. `letters_start` and `letters_end` are the byte offsets in the line of the
-// word without the punctuation around it, or of all of it if it has no letters or digits.
-pub data Token { text: Text, follows_space: Bool, letters_start: Int, letters_end: Int }
+// One word of a line, which begins at the byte offset `start` in its paragraph. `letters_start` and
+// `letters_end` are the offsets of the word without the punctuation around it, or of all of it if
+// it has no letters or digits.
+pub data Token { text: Text, follows_space: Bool, start: Int, letters_start: Int, letters_end: Int }
 
 fn is_letter_or_digit(c: Char) -> Bool { unicode.is_letter(c) or unicode.is_digit(c) }
 
@@ -92,6 +93,7 @@ fn token_at(start: Int, word: Str, follows_space: Bool) -> Token {
   Token {
     text: word,
     follows_space,
+    start,
     letters_start: start + offset,
     letters_end: start + offset + size,
   }
@@ -110,7 +112,8 @@ spec fn begins_with_a_word(line_tokens: [Token]) -> Bool {
   line_tokens.first() is some(token) and token.follows_space and not token.text.is_empty()
 }
 
-pub fn split(line: Str) -> List<Token> {
+// `line_start` is the line's offset in its paragraph.
+pub fn split(line: Str, line_start: Int = 0) -> List<Token> {
   claim spelled(result) == spaced(unicode.words(line))
   claim result.count(token => token.follows_space) == unicode.words(line).size
   claim result.is_empty() or begins_with_a_word(result)
@@ -132,7 +135,7 @@ pub fn split(line: Str) -> List<Token> {
       invariant tokens.count(token => token.follows_space) == done + min(index, 1)
       invariant (tokens.is_empty() and index == 0) or begins_with_a_word(tokens)
 
-      tokens.push(token_at(at, word, follows_space: index == 0))
+      tokens.push(token_at(line_start + at, word, follows_space: index == 0))
       at += word.size
     }
   }
@@ -141,12 +144,12 @@ pub fn split(line: Str) -> List<Token> {
 }
 
 // Moves an offset that's inside a word on to that word's next letter or digit, if it has one.
-pub fn skip_inner_punctuation(line: Str, line_tokens: [Token], offset: Size) -> Size {
-  next = line_tokens.partition_point(token => token.letters_end <= offset)
-  word = line_tokens.get(next) else return offset
+pub fn skip_inner_punctuation(paragraph: Str, its_tokens: [Token], offset: Size) -> Size {
+  next = its_tokens.partition_point(token => token.letters_end <= offset)
+  word = its_tokens.get(next) else return offset
   if offset <= word.letters_start { return offset }
 
-  rest_of_word = line[offset..word.letters_end]
+  rest_of_word = paragraph[offset..word.letters_end]
   (skipped, rest) = unicode.split_prefix_where(rest_of_word, c => not is_letter_or_digit(c))
   if rest.is_empty() { offset } else { offset + skipped.size }
 }

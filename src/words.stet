@@ -1,7 +1,7 @@
 // The words of a response, and the places of one reader's tags among them.
 import unicode
 import ./breaks { Line }
-import ./tags { Side }
+import ./tags { Side, Stripped }
 import ./theme { Theme }
 import ./tokens { Token }
 
@@ -27,16 +27,21 @@ pub data PlacedTag {
   ends_paragraph: Bool,
 }
 
-// `stripped_size` is the bytes of the lines so far, without their tags.
+// `stripped_size` is the bytes of the paragraphs so far, without their tags.
 pub data TaggedWords { words: List<Word> = [], tags: List<PlacedTag> = [], stripped_size: Size = 0 }
 
 // A tag inside a word moves outward, so that quotations have whole words. A mark that holds only
 // a word's punctuation doesn't take the word.
-fn count_before(tag: tags.Tag, line: [Token]) -> Int {
+fn count_before(tag: tags.Tag, paragraph: [Token]) -> Int {
   match tag.side {
-    :open => line.partition_point(token => token.letters_end <= tag.offset)
-    :close => line.partition_point(token => token.letters_start < tag.offset)
+    :open => paragraph.partition_point(token => token.letters_end <= tag.offset)
+    :close => paragraph.partition_point(token => token.letters_start < tag.offset)
   }
+}
+
+// A tag may be wrapped across lines, so they're stripped together.
+fn strip_paragraph(lines: [Line]) -> Stripped {
+  tags.strip(lines.map(line => line.text).join("\n"))
 }
 
 // The words as one text, each after its gap.
@@ -48,13 +53,15 @@ spec fn shows_nothing(text: Str) -> Bool {
   text.chars.all(c => c.is_space() or unicode.is_default_ignorable(c))
 }
 
-// The stretches of text between a line's spaces, once its tags are out.
+// The lines that are left once a paragraph's tags are out.
+spec fn stripped_lines(lines: [Line]) -> [Str] { strip_paragraph(lines).text.split_text("\n") }
+
+// The stretches of text between a line's spaces.
 spec fn runs_of(line: Str) -> [Str] {
-  text = tags.strip(line).text
-  if shows_nothing(text) { [] } else { unicode.words(text) }
+  if shows_nothing(line) { [] } else { unicode.words(line) }
 }
 
-// A line without its tags, with no space at its ends, and one space for each run of them inside it.
+// A line with no space at its ends, and one space for each run of them inside it.
 spec fn tidied_line(line: Str) -> [u8] {
   text = tokens.spaced(runs_of(line))
   if text.is_empty() { [] } else { text[1..] }
@@ -69,10 +76,10 @@ spec fn on_new_line(text: [u8], is_first: Bool) -> [u8] {
   }
 }
 
-spec fn tidied_paragraph(lines: [Line]) -> [u8] {
+spec fn tidied_paragraph(lines: [Str]) -> [u8] {
   last = lines.last() else return []
   before = tidied_paragraph(lines[..lines.size - 1])
-  before + on_new_line(tidied_line(last.text), before.is_empty())
+  before + on_new_line(tidied_line(last), before.is_empty())
 }
 
 spec fn paragraphs_of(text: Str) -> [[Line]] {
@@ -81,50 +88,33 @@ spec fn paragraphs_of(text: Str) -> [[Line]] {
 
 // What the respondent wrote in a file: all of it but the tags, with only its spacing tidied.
 pub spec fn tidied(text: Str) -> [u8] {
-  paragraphs_of(text).flat_map(lines => tidied_paragraph(lines))
+  paragraphs_of(text).flat_map(lines => tidied_paragraph(stripped_lines(lines)))
 }
 
 spec fn count_spaced(all_words: [Word]) -> Int { all_words.count(word => word.gap != :nothing) }
 
-spec fn runs_in(lines: [Line]) -> Int { lines.sum(line => runs_of(line.text).size) }
+spec fn runs_in(lines: [Str]) -> Int { lines.sum(line => runs_of(line).size) }
 
 spec fn listed(placed: [PlacedTag]) -> [(Side, Theme)] { placed.map(tag => (tag.side, tag.theme)) }
 
-spec fn tags_in(lines: [Line]) -> [(Side, Theme)] {
-  lines.flat_map(line => tags.listed(tags.strip(line.text).tags))
-}
+spec fn tags_in(lines: [Line]) -> [(Side, Theme)] { tags.listed(strip_paragraph(lines).tags) }
 
-fn TaggedWords.add_line(edit self, text: Str, line: Int, paragraph_start: Size) {
+// Adds the words of a stripped line that begins at `line_start`, and returns their tokens.
+fn TaggedWords.add_line(
+  edit self,
+  text: Str,
+  line_start: Int,
+  paragraph_start: Size,
+  line_at: fn(Int) -> Int,
+) -> List<Token> {
   proved require paragraph_start <= @words.size
-  claim listed(@tags) == listed(old @tags) + tags.listed(tags.strip(text).tags)
   claim count_spaced(@words) == count_spaced(old @words) + runs_of(text).size
   claim @words.size >= (old @words).size
   claim (@words.size == (old @words).size) == tidied_line(text).is_empty()
   claim spelled(@words)
     == spelled(old @words) + on_new_line(tidied_line(text), (old @words).size == paragraph_start)
 
-  stripped = tags.strip(text)
-  line_tokens = if breaks.is_blank(stripped.text) {
-    List<Token>()
-  } else {
-    tokens.split(stripped.text)
-  }
-
-  for at, tag in stripped.tags {
-    invariant listed(@tags) == listed(old @tags) + tags.listed(stripped.tags[..at])
-
-    position = @words.size + count_before(tag, line_tokens)
-    @tags.push(PlacedTag {
-      side: tag.side,
-      theme: tag.theme,
-      line,
-      offset: @stripped_size
-        + tokens.skip_inner_punctuation(stripped.text, line_tokens, tag.offset),
-      position,
-      ends_paragraph: false,
-    })
-  }
-
+  line_tokens = if breaks.is_blank(text) { List<Token>() } else { tokens.split(text, line_start) }
   for index, token in line_tokens {
     spec done = tokens.spelled(line_tokens[..index])
 
@@ -146,7 +136,45 @@ fn TaggedWords.add_line(edit self, text: Str, line: Int, paragraph_start: Size) 
       :nothing
     }
 
-    @words.push(Word { text: token.text, gap, line })
+    @words.push(Word { text: token.text, gap, line: line_at(token.start) })
+  }
+
+  line_tokens
+}
+
+fn TaggedWords.add_paragraph(edit self, lines: [Line]) {
+  claim spelled(@words) == spelled(old @words) + tidied_paragraph(stripped_lines(lines))
+  claim count_spaced(@words) == count_spaced(old @words) + runs_in(stripped_lines(lines))
+  claim listed(@tags) == listed(old @tags) + tags_in(lines)
+
+  stripped = strip_paragraph(lines)
+  texts = stripped.text.split_text("\n")
+  first_word = @words.size
+  var found = List<Token>(), line_start = 0
+  for at, text in texts {
+    invariant spelled(@words) == spelled(old @words) + tidied_paragraph(texts[..at])
+    invariant count_spaced(@words) == count_spaced(old @words) + runs_in(texts[..at])
+    invariant first_word <= @words.size
+    invariant (@words.size == first_word) == tidied_paragraph(texts[..at]).is_empty()
+
+    found.append(
+      @add_line(text, line_start, first_word, offset => lines[stripped.line_index(offset)].number)
+    )
+    line_start += text.size + 1
+  }
+
+  for at, tag in stripped.tags {
+    invariant listed(@tags) == listed(old @tags) + tags.listed(stripped.tags[..at])
+
+    position = first_word + count_before(tag, found)
+    @tags.push(PlacedTag {
+      side: tag.side,
+      theme: tag.theme,
+      line: lines[tag.line_index].number,
+      offset: @stripped_size + tokens.skip_inner_punctuation(stripped.text, found, tag.offset),
+      position,
+      ends_paragraph: position == @words.size,
+    })
   }
 
   @stripped_size += stripped.text.size
@@ -156,8 +184,9 @@ fn TaggedWords.add_line(edit self, text: Str, line: Int, paragraph_start: Size) 
 pub fn parse(text: Str) -> TaggedWords {
   claim spelled(result.words) == tidied(text)
 
-  // Each space or break begins a word, so none of them is hidden inside one.
-  claim count_spaced(result.words) == paragraphs_of(text).sum(lines => runs_in(lines))
+  // Each space or break outside a tag begins a word, so none of them is hidden inside one.
+  claim count_spaced(result.words)
+    == paragraphs_of(text).sum(lines => runs_in(stripped_lines(lines)))
 
   // No tag is lost, added or moved past another.
   claim listed(result.tags) == paragraphs_of(text).flat_map(lines => tags_in(lines))
@@ -165,28 +194,13 @@ pub fn parse(text: Str) -> TaggedWords {
   var parsed = TaggedWords {}
   paragraphs = breaks.lines(text).split_where(line => breaks.is_blank(line.text))
   for done, paragraph in paragraphs {
-    invariant spelled(parsed.words) == paragraphs[..done].flat_map(lines => tidied_paragraph(lines))
+    invariant spelled(parsed.words)
+      == paragraphs[..done].flat_map(lines => tidied_paragraph(stripped_lines(lines)))
     invariant listed(parsed.tags) == paragraphs[..done].flat_map(lines => tags_in(lines))
-    invariant count_spaced(parsed.words) == paragraphs[..done].sum(lines => runs_in(lines))
+    invariant count_spaced(parsed.words)
+      == paragraphs[..done].sum(lines => runs_in(stripped_lines(lines)))
 
-    spec runs_before = count_spaced(parsed.words)
-    spec before = spelled(parsed.words)
-    spec tags_before = listed(parsed.tags)
-    first_word = parsed.words.size
-    first_tag = parsed.tags.size
-    for at, line in paragraph {
-      invariant spelled(parsed.words) == before + tidied_paragraph(paragraph[..at])
-      invariant listed(parsed.tags) == tags_before + tags_in(paragraph[..at])
-      invariant count_spaced(parsed.words) == runs_before + runs_in(paragraph[..at])
-      invariant first_word <= parsed.words.size
-      invariant (parsed.words.size == first_word) == tidied_paragraph(paragraph[..at]).is_empty()
-
-      parsed.add_line(line.text, line.number, first_word)
-    }
-
-    for edit tag in parsed.tags[first_tag..] {
-      tag.ends_paragraph = tag.position == parsed.words.size
-    }
+    parsed.add_paragraph(paragraph)
   }
 
   parsed

@@ -28,3 +28,18 @@ test "a tag knows whether its paragraph has words after it" {
   expect parse("a \{x>\nb\{y>.\n\n\{z>\n\n\{w>c").tags.map(tag => tag.ends_paragraph)
     == [false, true, true, false]
 }
+
+test "a word or a tag is on the line where it begins, and a break in a tag separates nothing" {
+  parsed = parse("\nun\{x\ny>safe\{x\n y\nz> (<x\ny}b) <x\u{2028}y\nz}\{w>c")
+  expect parsed.words == [
+    Word { text: "unsafe", gap: :paragraph, line: 2 },
+    Word { text: "(b)", gap: :space, line: 5 },
+    Word { text: "c", gap: :space, line: 7 },
+  ]
+  expect parsed.tags.map(tag => tag.line) == [2, 3, 5, 6, 7]
+}
+
+test "a name can't begin or end with a line break, cross a blank line, or hold a tab elsewhere" {
+  name = each("\nx", "x\n", "x\n\ny", "x\n \u{200b}\ny", "x\u{2029}y", "x\ty\nz")
+  expect parse("\{{name}>a<{name}}").tags.is_empty()
+}
