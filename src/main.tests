@@ -1090,3 +1090,34 @@ test "a tag or an escape may be wrapped in both copies, but only inside a name" 
     }
   })
 }
+
+// Ana alone marks 1.txt and 2.txt, and each day's file answers one of the two questions.
+fn with_two_days(scene: fn()) {
+  with_responses([("1.txt", no_spaces, "No spaces."), ("2.txt", no_spaces, "No spaces.")], () => {
+    write_file("monday.txt", `yes {parking} 1.txt`)
+    write_file("tuesday.txt", `yes {parking} 2.txt`)
+    scene()
+  })
+}
+
+test "a second file of decisions is refused" with scenarios {
+  with_two_days(() => {
+    run = run_command("ana ben --show counts --decisions monday.txt --decisions tuesday.txt")
+    expect run.exit_code == 2 and run.stdout.is_empty() and run.stderr.contains("--decisions")
+  })
+}
+
+test "--width may be repeated, and only the last is checked and used" with scenarios {
+  with_agreed([`{shade>The bus stop is an oven in July.<shade}`], () => {
+    expect run_command("ana ben --show quotes --width {each(20, 5)} --width 30").stdout == """
+      # Quotations
+
+      ## shade: 1 respondent
+
+      1.txt, line 1 (both readers)
+      > The bus stop is an oven in
+      > July.
+
+      """
+  })
+}
