@@ -1121,3 +1121,42 @@ test "--width may be repeated, and only the last is checked and used" with scena
       """
   })
 }
+
+table Argument | text: Str                 | is_decisions: Bool = false {
+  monday       | "--decisions monday.txt"  | true
+  tuesday      | "--decisions tuesday.txt" | true
+  joined       | "--decisions=monday.txt"  | true
+  width        | "--width 30"
+  joined_width | "--width=40"
+  section      | "--show counts"
+  theme        | "--theme parking"
+}
+
+type Arguments = List<Argument> where it.size <= 3
+
+test "a file of decisions is counted, or else there's no report" (
+  before: Arguments,
+  between: Arguments,
+  after: Arguments,
+) with scenarios {
+  typed = [before, between, after].map(part => part.map(each => each.text).join(" "))
+  files = (before + between + after).count(each => each.is_decisions)
+  with_two_days(() => {
+    run = run_command("{typed[0]} ana {typed[1]} ben {typed[2]}")
+    if files > 1 {
+      expect run == refused(2, "--decisions can be given only once (see --help)")
+    } else {
+      final_and_open = if files == 1 { "      1     1" } else { "" }
+      expect run.stdout.contains("\nparking    2    0     0       2{final_and_open}\n")
+    }
+  })
+}
+
+test "a folder or a theme that's named like the option isn't a second file" with scenarios {
+  with_two_days(() => {
+    for reader in ["--decisions", "ben"] { write_file("./{reader}/1.txt", `{--decisions>a`) }
+    write_file("./--decisions/2.txt", "No spaces.")
+    run = run_command("--decisions monday.txt --theme=--decisions -- --decisions ben")
+    expect run.exit_code == 0
+  })
+}
