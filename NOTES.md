@@ -29,6 +29,7 @@
 14. A line that already fits the width is left alone.
 15. Marks on opposite sides of an ellipsis or a long dash between letters or digits share no word.
 16. A tag means the same wherever its line is wrapped at a space.
+17. No file of decisions is silently ignored.
 
 ## Other rules
 - Only a blank line ends a paragraph, and a single line break doesn't.
@@ -99,7 +100,8 @@
 - An ignored line answers nothing above or below its theme, and contradicts nothing.
 - Lines at fault are named in the order of the file, once each. A contradiction also points to one
   line on its other side. The warnings of ignored lines come only with a report, after the folders'.
-- If `--decisions` is given more than once, only the last file is read.
+- Giving `--decisions` more than once, even for one file, is a wrong option. It's refused before any
+  folder is read.
 - Faults in the decisions come before a `--theme` that nobody marked.
 - A `?` line gives a file's exact name. But a line break in the name, or a space at either end, is
   shown as U+FFFD, so that an answer is refused and isn't taken for another response's. Rule 12's

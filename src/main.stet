@@ -206,8 +206,20 @@ fn run(options: Options) {
   }
 }
 
+// cli keeps only an option's last value. It can refuse repeats only for all options at once, and
+// for a List its help would say that the option can be repeated.
+fn repeats_decisions() -> Bool {
+  arguments = Env.args()
+  options = arguments[..arguments.find_where(each => each == "--") else arguments.size]
+  options.count(each => each.cut('=').0 == "--decisions") > 1
+}
+
 fn main() -> u8 {
   options = cli.read<Options>("themes") catch e { return cli.report(e) }
+  if repeats_decisions() {
+    return cli.report(cli.invalid("themes", "--decisions can be given only once"))
+  }
+
   run(options) catch failure {
     for message in failure.messages { tell(message) }
     return failure.exit_code
