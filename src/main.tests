@@ -1160,3 +1160,45 @@ test "a folder or a theme that's named like the option isn't a second file" with
     expect run.exit_code == 0
   })
 }
+
+test "a Japanese or Chinese quotation doesn't take the next clause's figure" with scenarios {
+  copies: List<Text> = [
+    `{shops>近くにスーパー<shops}、{parking>100台の駐車場<parking}がほしい。`,
+    `{rent>房租涨了50%<rent}。{trees>20棵树被砍了<trees}。`,
+    `{shops>センター<shops}{parking>2階の駐車場<parking}`,
+  ]
+  with_agreed(copies, () => {
+    expect run_command("ana ben --show quotes") == CommandResult {
+      stdout: """
+        # Quotations
+
+        ## parking: 2 respondents
+
+        1.txt, line 1 (both readers)
+        > 100台の駐車場
+
+        3.txt, line 1 (both readers)
+        > 2階の駐車場
+
+        ## rent: 1 respondent
+
+        2.txt, line 1 (both readers)
+        > 房租涨了50%。
+
+        ## shops: 2 respondents
+
+        1.txt, line 1 (both readers)
+        > 近くにスーパー、
+
+        3.txt, line 1 (both readers)
+        > センター
+
+        ## trees: 1 respondent
+
+        2.txt, line 1 (both readers)
+        > 20棵树被砍了。
+
+        """,
+    }
+  })
+}
