@@ -13,6 +13,7 @@ table Glyph    | text: Str  | kind: Kind {
   arabic       | "ش"        | :letter
   han          | "停"       | :ideograph
   kana         | "の"       | :ideograph
+  long_vowel   | "ー"       | :ideograph
   apostrophe   | "’"        | :closing
   full_stop    | "."        | :closing
   hyphen       | "-"        | :symbol
@@ -23,6 +24,8 @@ table Glyph    | text: Str  | kind: Kind {
   long_dash    | "—"        | :dash
   bar          | "―"        | :dash
   ellipsis     | "…"        | :dash
+  wide_stop    | "。"       | :dash
+  wide_comma   | "、"       | :dash
   space        | " "        | :space
   tab          | "\t"       | :space
   no_break     | "\u{a0}"   | :space

@@ -65,10 +65,10 @@ test "a quotation that begins after a dash or a Chinese word keeps its sign or b
   expect quoted("{before}\{p>{passage}<p}", before + passage) == [(passage, :first, false)]
 }
 
-fn characters_in(categories: [Str]) -> List<Char> {
+fn characters_in(properties: [Str]) -> List<Char> {
   var found = List<Char>()
-  for category in categories {
-    ranges = unicode.category_ranges(category) else panic("a test names a real category")
+  for property in properties {
+    ranges = unicode.property_ranges(property) else panic("a test names a real property")
     for range in ranges.chunks(2) {
       for code in range[0]..=range[1] {
         found.push(Char.of(u32(code)) else panic("no surrogates are asked for"))
@@ -115,6 +115,8 @@ table Divider | text: Str {
   ellipsis    | "…"
   full_stops  | "..."
   more_stops  | "...."
+  wide_stop   | "。"
+  wide_comma  | "、"
 }
 
 fn letters_and_digits(drawn: [Char]) -> Text {
@@ -131,4 +133,13 @@ test "marks on opposite sides of a divider share no word" (
     dividers.map(divider => divider.text).join("") + each(Divider.all).text,
     each("a", "5", "停") + letters_and_digits(after),
   )
+}
+
+// Unicode's script extensions have the letters that several scripts share, too.
+test "every Chinese or Japanese letter is a word, even beside a figure" {
+  for c in characters_in([each("scx=Han", "scx=Hiragana", "scx=Katakana")]) {
+    if not unicode.is_letter(c) { continue }
+
+    expect marked("5{c}5", "5{c}5").first.words.map(word => word.text) == ["5", "{c}", "5"]
+  }
 }
