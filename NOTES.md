@@ -27,7 +27,8 @@
 13. Wrapping changes only the layout. The same words and figures come in the same order, with none
     split, lost or repeated.
 14. A line that already fits the width is left alone.
-15. Marks on opposite sides of an ellipsis or a long dash between letters or digits share no word.
+15. Marks on opposite sides of an ellipsis, a long dash, `。` or `、` between letters or digits share
+    no word.
 16. A tag means the same wherever its line is wrapped at a space.
 17. No file of decisions is silently ignored.
 
@@ -51,11 +52,11 @@
 - Each response is a respondent, so someone who sent two counts twice.
 - In Thai, Lao, Khmer and Burmese, words end only where they do in English, so a mark takes the whole
   phrase between two spaces.
-- Words end at spaces, and after a long dash or an ellipsis. A long dash is `—`, `―` or a run of two
-  or more hyphens, and an ellipsis is `…` or a run of three or more full stops. The whole run stays
-  with the word before it.
-- Each Chinese or Japanese character is a word, and so is a symbol that stands alone, such as a
-  bullet.
+- Words end at spaces, and after a long dash, an ellipsis, `。` or `、`. A long dash is `—`, `―` or a
+  run of two or more hyphens, and an ellipsis is `…` or a run of three or more full stops. The whole
+  run stays with the word before it.
+- Each Chinese or Japanese character is a word, including `ー`, `ｰ` and the other letters that those
+  scripts share, such as `ﾞ` and `〆`. So is a symbol that stands alone, such as a bullet.
 - Where a word ends without a space, it keeps only the closing punctuation that follows. A sign or an
   opening bracket begins the next word, as in `fee—$500`. A symbol between two Chinese or Japanese
   characters is a word of its own.

@@ -10,6 +10,9 @@ fn is_letter_or_digit(c: Char) -> Bool { unicode.is_letter(c) or unicode.is_digi
 
 // Chinese and Japanese have no spaces, so a whole paragraph would otherwise be one word.
 fn is_word_by_itself(c: Char) -> Bool {
+  // Several of the scripts share these letters, so Unicode gives them to none.
+  if c is 'ー' | 'ｰ' | 'ﾞ' | 'ﾟ' | '〆' | '〼' | '〱'..='〵' { return true }
+
   is_letter_or_digit(c) and unicode.script(c) is :han | :hiragana | :katakana
 }
 
@@ -24,7 +27,7 @@ fn is_divider(run: Str, at: Int, c: Char) -> Bool {
   match c {
     '.' => is_in_repeat(run, at, "...")
     '-' => is_in_repeat(run, at, "--")
-    else => c is '—' | '―' | '…'
+    else => c is '—' | '―' | '…' | '。' | '、'
   }
 }
 
@@ -35,7 +38,7 @@ fn is_opening(c: Char) -> Bool {
 // What can only belong to the text before it. A sign such as $ or - may belong to the text after.
 fn is_closing(run: Str, at: Int, c: Char) -> Bool {
   is_divider(run, at, c)
-    or ".,;:!?。、．，；：！？・،؛؟।".chars.has(c)
+    or ".,;:!?．，；：！？・،؛؟।".chars.has(c)
     or unicode.category(c) is :close_punctuation | :final_punctuation | :format
     or unicode.category(c) is :nonspacing_mark | :spacing_mark | :enclosing_mark
 }

@@ -26,6 +26,11 @@ test "closing punctuation stays with a word that has ended, and anything else be
 test "each Chinese or Japanese character is a word" {
   expect words_of("「停车」太难。20台のbus") == "「停|车」|太|难。|20|台|の|bus"
   expect words_of("バスがない") == "バ|ス|が|な|い"
+  expect words_of("スーパー、100ｶｰﾄﾞ2枚") == "ス|ー|パ|ー、|100|ｶ|ｰ|ﾄ|ﾞ|2|枚"
+}
+
+test "。 and 、 end any word, as a long dash does" {
+  expect words_of("「50%。」20、bus、.5、$3") == "「50%。」|20、|bus、|.5、|$3"
 }
 
 test "a word's letters are found inside its punctuation" {
