@@ -1202,3 +1202,40 @@ test "a Japanese or Chinese quotation doesn't take the next clause's figure" wit
     }
   })
 }
+
+test "direction marks don't count in a tag, a decision or --theme, and are quoted" with scenarios {
+  responses = [
+    (
+      "1.txt",
+      "\{parking\u{200f}>No room.\u{200f}<parking\u{200f}}",
+      "\{parking>No room.\u{200f}<\u{200e}parking}",
+    ),
+    (
+      "2.txt",
+      "\{\u{2067}parking\u{2069}>The lot is full.<parking} \{shade>Keep the oaks.<shade}",
+      "The lot is full. Keep the oaks.",
+    ),
+  ]
+  options = "--show counts --show quotes --theme parking\u{200e}"
+  with_responses(responses, () => {
+    expect decide("yes \{parking\u{61c}} 2.txt", options) == CommandResult {
+      stdout: """
+        # Respondents, out of 2
+
+        theme    ana  ben  both  either  final  open
+        parking    2    1     1       2      2     0
+
+        # Quotations
+
+        ## parking: 2 respondents
+
+        1.txt, line 1 (both readers)
+        > No room.\u{200f}
+
+        2.txt, line 1 (ana only)
+        > The lot is full.
+
+        """,
+    }
+  })
+}
