@@ -6,6 +6,9 @@ import ./theme { Theme }
 
 pub fn named(name: Str) -> Theme { Theme.parse(name) else panic("a test names a valid theme") }
 
+pub const direction_marks =
+  "\u{61c}\u{200e}\u{200f}\u{202a}\u{202b}\u{202c}\u{202d}\u{202e}\u{2066}\u{2067}\u{2068}\u{2069}"
+
 pub fn marked(first: Str, second: Str) -> Response {
   Response("a.txt", Reading.parse(first), Reading.parse(second))
 }

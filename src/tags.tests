@@ -1,4 +1,4 @@
-import ./helpers { named }
+import ./helpers { direction_marks, named }
 
 test "tags are stripped, and their places are kept" {
   expect strip(`No {parking>cars, {Street Trees>más<parking} oaks<street trees}.`) == Stripped {
@@ -64,4 +64,17 @@ test "a tag put anywhere in a text comes out again, and leaves the text as it wa
   right = after.map(piece => piece.text).join("")
   expect strip(left + `{a>` + right).text == strip(left).text + strip(right).text
   if strip(left).tags.is_empty() and not left.has('\\') { expect strip(left).text == left }
+}
+
+test "a direction mark anywhere in a name changes no tag or escape, and stays in any text" {
+  parts = List.filled_by(4, _ => each("a", " ", "\t", "\n", `\`, ""))
+  plain = strip("\{{parts.join("")}>")
+  for at in 0..=parts.size {
+    for mark in direction_marks.chars {
+      stripped = strip("\{{parts[..at].join("")}{mark}{parts[at..].join("")}>")
+      expect stripped.tags == plain.tags
+      expect stripped.text.replace("{mark}", "") == plain.text
+      expect stripped.text.chars.has(mark) == plain.tags.is_empty()
+    }
+  }
 }

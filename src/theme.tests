@@ -1,9 +1,16 @@
-import ./helpers { named }
+import ./helpers { direction_marks, named }
 
 test "a name's case and spacing don't matter" {
   expect named("Street  Trees / SHADE") == named("street trees/shade")
   expect "{named("Street  Trees / SHADE")}" == "street trees/shade"
   expect named("Cafe\u{301}s") == named("caf\u{e9}s")
+}
+
+test "a name is read as if it had no direction marks" (before: Text, after: Text) {
+  mark = each(direction_marks.char_list())
+  (left, right) = each(("", ""), ("Cafe", "\u{301}"), ("a ", " b"), ("a/", "/b"))
+  expect Theme.parse("{before}{left}{mark}{right}{after}{mark}")
+    == Theme.parse(before + left + right + after)
 }
 
 test "a name with a blank part or a control character is refused" {
