@@ -29,7 +29,8 @@
 14. A line that already fits the width is left alone.
 15. Marks on opposite sides of an ellipsis, a long dash, `。` or `、` between letters or digits share
     no word.
-16. A tag means the same wherever its line is wrapped at a space.
+16. A tag means the same wherever its line is wrapped at a space, and with or without direction marks
+    in its name.
 17. No file of decisions is silently ignored.
 
 ## Other rules
@@ -42,8 +43,11 @@
   unmarked. An answer of no undoes that as it does for a closed mark.
 - A respondent's text that looks like a tag is taken for one unless the readers escape it, and is
   then no part of the words that rule 2 protects.
-- Any name is a theme. A misspelled one, or one with an invisible character in it, gets a row of its
-  own and splits the count.
+- A theme's name is read as if it had no direction marks, in a tag, a decision or `--theme`. Those are
+  U+061C, U+200E, U+200F, U+202A to U+202E and U+2066 to U+2069. So one before an escape's backslash
+  doesn't undo the escape. The respondent's text keeps them.
+- Any name is a theme. A misspelled one, or one with any other invisible character in it, gets a row
+  of its own and splits the count.
 - The two texts have to match in every word, with its case and punctuation, and in every paragraph
   break. The amount of space and the wrapping of lines may differ. The program sees only the readers'
   copies, so it can't notice a change that both of them made.

@@ -2,7 +2,7 @@
 // `{parking>` and closes with `<parking}`. Anything else is the respondent's text, so ordinary
 // brackets need no special care.
 import unicode
-import ./theme { Theme }
+import ./theme { Theme, is_direction_mark, without_direction_marks }
 
 pub table Side | first: u8 | last: u8 {
   open         | '\{'      | '>'
@@ -26,8 +26,8 @@ pub const delimiters = ascii_set(`{}<>`)
 const tag_or_line_break = ascii_set("\{<\n")
 
 // Something shaped like a tag, which takes up `size` bytes. If it's escaped, as in `{\parking>`,
-// it's part of the respondent's text.
-data Candidate { side: Side, theme: Theme, size: Size, is_escaped: Bool }
+// it's part of the respondent's text, apart from the backslash at `escape_at`.
+data Candidate { side: Side, theme: Theme, size: Size, escape_at: Size? }
 
 // An editor may wrap a line inside a name, and indent the rest of it.
 fn unwrapped(name: Str) -> Text { name.split('\n').map(unicode.trim).join(" ") }
@@ -39,7 +39,15 @@ fn candidate_at_start(text: Str) -> Candidate? {
       and (text[0], text[found.size - 1])
         == if found.side == :open { ('\{', '>') } else { ('<', '}') }
       and (every at in 1..found.size - 1 { text[at] is not '\{' | '}' | '<' | '>' })
-      and found.is_escaped == (text[1] == '\\')
+  }
+
+  // An escape's backslash comes first, or after nothing but direction marks.
+  claim if result is some(found) {
+    match found.escape_at {
+      some(at) =>
+        1 <= at < found.size - 1 and text[at] == '\\' and text[1..at].chars.all(is_direction_mark)
+      none => text[1] != '\\'
+    }
   }
 
   side = try Side.all.first_where(side => text.get(0) == side.first)
@@ -47,14 +55,16 @@ fn candidate_at_start(text: Str) -> Candidate? {
   if text.get(1 + inside.size) != side.last { return none }
 
   // Without this, prose such as "{cost > benefit}" would be a tag.
-  name = inside.trim_start_chars(`\`)
+  typed = without_direction_marks(inside)
+  name = typed.trim_start_chars(`\`)
   if unicode.trim(name) != name { return none }
 
+  (marks, after_marks) = unicode.split_prefix_where(inside, is_direction_mark)
   Candidate {
     side,
     theme: try Theme.parse(unwrapped(name)),
     size: inside.size + 2,
-    is_escaped: name != inside,
+    escape_at: if after_marks.starts_with(`\`) { 1 + marks.size } else { none },
   }
 }
 
@@ -68,11 +78,8 @@ spec fn text_from(paragraph: Str, at: Int) -> [u8] {
 
   byte = paragraph.get(at) else return []
   found = candidate_at(paragraph, at) else return [byte] + text_from(paragraph, at + 1)
-  if found.is_escaped {
-    [byte] + text_from(paragraph, at + 2)
-  } else {
-    text_from(paragraph, at + found.size)
-  }
+  escape_at = found.escape_at else return text_from(paragraph, at + found.size)
+  paragraph.bytes[at..at + escape_at] + text_from(paragraph, at + escape_at + 1)
 }
 
 // The side and the theme of each tag from `at` on.
@@ -82,7 +89,7 @@ spec fn tags_from(paragraph: Str, at: Int) -> [(Side, Theme)] {
   if not 0 <= at < paragraph.size { return [] }
 
   found = candidate_at(paragraph, at) else return tags_from(paragraph, at + 1)
-  if found.is_escaped { return tags_from(paragraph, at + 2) }
+  if found.escape_at is some(escape_at) { return tags_from(paragraph, at + escape_at + 1) }
 
   [(found.side, found.theme)] + tags_from(paragraph, at + found.size)
 }
@@ -111,9 +118,9 @@ pub fn strip(paragraph: Str) -> Stripped {
         if rest[0] == '\n' { line_starts.push(text.size) }
         rest = rest[1..]
       }
-      some(found) if found.is_escaped => {
-        text.add(rest[..1])
-        rest = rest[2..]  // This drops one backslash.
+      some(found) if found.escape_at is some(escape_at) => {
+        text.add(rest[..escape_at])
+        rest = rest[escape_at + 1..]  // This drops one backslash.
       }
       some(found) => {
         line_index = line_starts.size

@@ -12,8 +12,18 @@ pub Theme is Shown {
   fn text(self) -> Text { @parts.join("/") }
 }
 
+// Someone who types Hebrew or Arabic may leave these in a name, unseen.
+pub fn is_direction_mark(c: Char) -> Bool {
+  c is '\u{61c}' | '\u{200e}' | '\u{200f}' | '\u{202a}'..='\u{202e}' | '\u{2066}'..='\u{2069}'
+}
+
+pub fn without_direction_marks(name: Str) -> Text {
+  unicode.split_where(name, is_direction_mark).join("")
+}
+
 // Readers needn't agree on a name's case or spacing. Returns none if a part of the name is blank.
-pub fn Theme.parse(name: Str) -> Theme? {
+pub fn Theme.parse(typed: Str) -> Theme? {
+  name = without_direction_marks(typed)
   if name.chars.any(c => c.is_unsafe_to_print()) { return none }
 
   parts = name.split('/').map(part => unicode.name_key(unicode.words(part).join(" ")))
