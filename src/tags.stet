@@ -41,12 +41,11 @@ fn candidate_at_start(text: Str) -> Candidate? {
       and (every at in 1..found.size - 1 { text[at] is not '\{' | '}' | '<' | '>' })
   }
 
-  // An escape's backslash comes first, or after nothing but direction marks.
+  // It's escaped just if a backslash comes first, or after nothing but direction marks.
   claim if result is some(found) {
-    match found.escape_at {
-      some(at) =>
-        1 <= at < found.size - 1 and text[at] == '\\' and text[1..at].chars.all(is_direction_mark)
-      none => text[1] != '\\'
+    match text[1..found.size].find('\\') {
+      some(at) if text[1..1 + at].chars.all(is_direction_mark) => found.escape_at == 1 + at
+      else => found.escape_at is none
     }
   }
 
@@ -59,12 +58,13 @@ fn candidate_at_start(text: Str) -> Candidate? {
   name = typed.trim_start_chars(`\`)
   if unicode.trim(name) != name { return none }
 
-  (marks, after_marks) = unicode.split_prefix_where(inside, is_direction_mark)
+  (lead, after_backslash) = inside.cut('\\')
+  is_escaped = after_backslash is not none and lead.chars.all(is_direction_mark)
   Candidate {
     side,
     theme: try Theme.parse(unwrapped(name)),
     size: inside.size + 2,
-    escape_at: if after_marks.starts_with(`\`) { 1 + marks.size } else { none },
+    escape_at: if is_escaped { 1 + lead.size } else { none },
   }
 }
 

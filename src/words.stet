@@ -1,7 +1,7 @@
 // The words of a response, and the places of one reader's tags among them.
 import unicode
 import ./breaks { Line }
-import ./tags { Side, Stripped }
+import ./tags { Side }
 import ./theme { Theme }
 import ./tokens { Token }
 
@@ -39,9 +39,12 @@ fn count_before(tag: tags.Tag, paragraph: [Token]) -> Int {
   }
 }
 
-// A tag may be wrapped across lines, so they're stripped together.
-fn strip_paragraph(lines: [Line]) -> Stripped {
-  tags.strip(lines.map(line => line.text).join("\n"))
+// A tag may be wrapped across a paragraph's lines, so they're stripped as one text.
+fn joined(lines: [Line]) -> Text {
+  // The claims below call this too, so they wouldn't notice a slip in it.
+  claim result.bytes == lines.map(line => line.text).join("\n").bytes
+
+  lines.map(line => line.text).join("\n")
 }
 
 // The words as one text, each after its gap.
@@ -54,7 +57,7 @@ spec fn shows_nothing(text: Str) -> Bool {
 }
 
 // The lines that are left once a paragraph's tags are out.
-spec fn stripped_lines(lines: [Line]) -> [Str] { strip_paragraph(lines).text.split_text("\n") }
+spec fn stripped_lines(lines: [Line]) -> [Str] { tags.strip(joined(lines)).text.split_text("\n") }
 
 // The stretches of text between a line's spaces.
 spec fn runs_of(line: Str) -> [Str] {
@@ -97,7 +100,7 @@ spec fn runs_in(lines: [Str]) -> Int { lines.sum(line => runs_of(line).size) }
 
 spec fn listed(placed: [PlacedTag]) -> [(Side, Theme)] { placed.map(tag => (tag.side, tag.theme)) }
 
-spec fn tags_in(lines: [Line]) -> [(Side, Theme)] { tags.listed(strip_paragraph(lines).tags) }
+spec fn tags_in(lines: [Line]) -> [(Side, Theme)] { tags.listed(tags.strip(joined(lines)).tags) }
 
 // Adds the words of a stripped line that begins at `line_start`, and returns their tokens.
 fn TaggedWords.add_line(
@@ -147,7 +150,7 @@ fn TaggedWords.add_paragraph(edit self, lines: [Line]) {
   claim count_spaced(@words) == count_spaced(old @words) + runs_in(stripped_lines(lines))
   claim listed(@tags) == listed(old @tags) + tags_in(lines)
 
-  stripped = strip_paragraph(lines)
+  stripped = tags.strip(joined(lines))
   texts = stripped.text.split_text("\n")
   first_word = @words.size
   var found = List<Token>(), line_start = 0
