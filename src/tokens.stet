@@ -45,7 +45,8 @@ fn is_closing(run: Str, at: Int, c: Char) -> Bool {
 
 // As in "near—.5 miles". The last of the full stops in "near...5 miles" isn't one.
 fn is_decimal_point(run: Str, at: Int) -> Bool {
-  previous = run[..at].chars.last() else return false
+  var before = run[..at].chars
+  previous = before.next_back() else return false  // `last` would read the whole run again.
   is_divider(run, at - previous.utf8_size(), previous)
     and not is_divider(run, at, '.')
     and run[at + 1..].chars.first().map(unicode.is_digit) == true

@@ -83,3 +83,12 @@ assert {row[0]: (int(row[5]), int(row[6])) for row in rows} == {
     theme: (sum(name in accepted or len(counted_by[theme, name]) == 2 for name in found), 0)
     for theme, found in respondents.items()
 }
+
+# One paragraph has very long dividers, and 300,000 lines that each end inside a tag.
+dividers = "a" + "." * 500_000 + "b" + "-" * 500_000 + "c"
+text = dividers + " {bus stop>x<bus stop}" * 150_000
+for reader, copy in (("ana", text.replace("bus ", "bus\n")), ("ben", text)):
+    Path(reader, "wrapped.txt").write_text(copy + " {end>z<end}", encoding="utf-8")
+assert printed("--show", "quotes", "--theme", "end").endswith(
+    "wrapped.txt, line 300001 for ana and 1 for ben (both readers)\n> z\n"
+)
