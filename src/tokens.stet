@@ -4,12 +4,14 @@ import unicode
 // One word of a line, which begins at the byte offset `start` in its paragraph. `letters_start` and
 // `letters_end` are the offsets of the word without the punctuation around it, or of all of it if
 // it has no letters or digits.
-pub data Token { text: Text, follows_space: Bool, start: Int, letters_start: Int, letters_end: Int }
+pub data Token { text: Str, follows_space: Bool, start: Int, letters_start: Int, letters_end: Int }
 
 fn is_letter_or_digit(c: Char) -> Bool { unicode.is_letter(c) or unicode.is_digit(c) }
 
 // Chinese and Japanese have no spaces, so a whole paragraph would otherwise be one word.
 fn is_word_by_itself(c: Char) -> Bool {
+  if c < '\u{80}' { return false }  // Most text is ASCII, and needs no lookup.
+
   // Several of the scripts share these letters, so Unicode gives them to none.
   if c is 'ー' | 'ｰ' | 'ﾞ' | 'ﾟ' | '〆' | '〼' | '〱'..='〵' { return true }
 
