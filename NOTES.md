@@ -1,10 +1,9 @@
 # Notes
 
 ## Open questions
-- Should `--width` wrap a question's `?` line? The ticket exempts only the tables, but the list is
-  read back a line at a time, so a wrapped `?` line would break rule 12: its second half would be
-  refused or taken for an answer, and its first half could name another response. For now a `?` line
-  stays whole, and runs over. Wrapping it would need a way to continue a line in the decisions.
+- Does "a reader is named by the path as typed, even `.`" mean the whole path? For now it means that
+  the path isn't resolved: `.` stays `.`, and `sample/ana` is still `ana`. The whole path would
+  change the reports of everyone who doesn't run the program beside the two folders.
 
 ## Rules that must always hold
 1. A response counts once toward a theme, however often it raises that theme or its subthemes.
@@ -32,6 +31,7 @@
 16. A tag means the same wherever its line is wrapped at a space, and with or without direction marks
     in its name.
 17. No file of decisions is silently ignored.
+18. A question's `?` line stays whole under `--width`.
 
 ## Other rules
 - Only a blank line ends a paragraph, and a single line break doesn't.
@@ -98,7 +98,8 @@
   `1.txt.bak~`. The warning names the first backup in the order of the characters' codes.
 - Any name that isn't hidden or a backup has to be a response, so a subfolder is refused, as is a
   link that leads out of the folder.
-- Readers are named after their folders. Giving the same folder twice is refused.
+- A reader is named by the path as typed, even `.`. The name is the path's last part, or the whole
+  path if both readers' end alike. Giving the same folder twice is refused.
 - `--theme` refuses a theme that nobody marked, and doesn't change which passages are unmarked.
 - In the decisions, a line may be indented, even one that's skipped. Spaces just inside the braces
   don't matter either. A theme that's blank or holds any of `{}<>` makes its line malformed.

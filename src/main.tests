@@ -386,6 +386,7 @@ test "input that can't be used exits with 2" with scenarios {
 test "readers are named after their folders" {
   expect reader_names("plan/ana/", "ben") == ("ana", "ben")
   expect reader_names("ana/done", "ben/done/") == ("ana/done", "ben/done")
+  expect reader_names(".", "../ben") == (".", "ben")
 }
 
 test "a reader that goes away ends the tool with 141" with scenarios {
