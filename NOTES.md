@@ -73,7 +73,7 @@
   Its line names the earliest such tag in the first reader's copy, and the first line of each copy
   where that tag closes nothing. If the texts also differ, it says only that.
 - A tag's name can't begin or end with a space, or hold any of `{}<>`. A mistyped tag is text, so it
-  shows up as a difference between the copies.
+  shows up as a difference unless both copies have it.
 - Inside a tag's name, a line break with any spaces or tabs around it counts as one space. It's part
   of the tag, so it separates no words and isn't quoted. No tag crosses a blank line. An escape works
   across a line break too, and that break stays in the text.

@@ -47,6 +47,22 @@ mark opens with `{theme>` and closes with `<theme}`. Marks may overlap or cross:
 - **Thai and similar scripts are marked a phrase at a time.** They have no spaces between words, so a
   mark takes the whole phrase between two spaces, and agreement counts that as one word. Put tags
   around whole phrases, and shorten a quotation by hand if you need less of it.
+- **Other punctuation with no space doesn't end a word.** An ellipsis, a long dash, `。` and `、` do,
+  but `spaces,trees` is one word, and a mark on either half takes both. Punctuation that begins a mark
+  can also go to the word before, so `宽度{width>.5米<width}` is quoted as `5米`. Put a space at the
+  mark's edge in both copies, or correct the quotation by hand.
+- **A tag that both readers mistype alike is text,** as in `{parking >cars<parking }`. It counts for
+  nothing, and may get no warning. Search the full report for `{` and `}`, and correct any tags there.
+- **Text that looks like an escape or a pair of tags is taken for one,** with no warning.
+  `{\alpha>0}` loses its backslash, and `{x>1 and y<x}` makes a theme `x`. Search the responses for
+  `{` and `<` before marking them, and add a backslash in both copies: `{\\alpha>0}` and
+  `{\x>1 and y<\x}`.
+- **`İmar` and `imar` are two themes,** since case is folded without the Turkish rules. Write such
+  names in small letters, and look down the `counts` table for two rows that are nearly alike.
+- **A stray file in both folders is a response,** so `desktop.ini` adds one to "out of". Check that
+  figure against the responses that you received, and remove the file from both folders.
+- **An answer typed after the `?` is skipped,** as in `? yes {parking} 001.txt`, and its question stays
+  open. Replace the `?` with the answer, and check that `open` is 0 before you publish.
 
 ## The report
 `--show` picks a section, and `--theme` a theme with its subthemes. Both can be repeated.
