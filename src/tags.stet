@@ -53,9 +53,10 @@ fn candidate_at_start(text: Str) -> Candidate? {
   (inside, _) = text[1..].cut_in(delimiters)
   if text.get(1 + inside.size) != side.last { return none }
 
-  // Without this, prose such as "{cost > benefit}" would be a tag.
   typed = without_direction_marks(inside)
   name = typed.trim_start_chars(`\`)
+
+  // Without this, prose such as "{cost > benefit}" would be a tag.
   if unicode.trim(name) != name { return none }
 
   (lead, after_backslash) = inside.cut('\\')
