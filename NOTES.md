@@ -106,8 +106,7 @@
 - An ignored line answers nothing above or below its theme, and contradicts nothing.
 - Lines at fault are named in the order of the file, once each. A contradiction also points to one
   line on its other side. The warnings of ignored lines come only with a report, after the folders'.
-- Giving `--decisions` more than once, even for one file, is a wrong option. It's refused before any
-  folder is read.
+- A second `--decisions` is refused before any folder is read, even if it names the same file.
 - Faults in the decisions come before a `--theme` that nobody marked.
 - A `?` line gives a file's exact name. But a line break in the name, or a space at either end, is
   shown as U+FFFD, so that an answer is refused and isn't taken for another response's. Rule 12's

@@ -19,7 +19,8 @@ mark opens with `{theme>` and closes with `<theme}`. Marks may overlap or cross:
     removes {shade>the only lot with trees.<parking} Please keep the oaks.<shade}
 
 - `parking/cost` is a subtheme of `parking`, and whatever it marks counts for `parking` too. Names
-  may have spaces, and their case doesn't matter.
+  may have spaces, and a line may be wrapped at one. Their case doesn't matter, and nor do the unseen
+  direction marks that come with right-to-left text.
 - Blank lines separate paragraphs. A mark that's never closed ends with its paragraph, and gets a
   warning.
 - Other brackets, such as `[sic]`, are ordinary text. If a respondent wrote something that looks
@@ -154,6 +155,7 @@ disagreements and the other four counts never change, since they measure the ind
 - A line has `yes` or `no` in any case, a theme in braces and a response's exact file name. Spaces
   around those don't matter. Blank lines, and lines that begin with `?`, `#` or `>`, are skipped. The
   file is UTF-8, like the responses.
+- Keep all the answers in one file. Giving `--decisions` more than once is a wrong option.
 - `yes` also answers that response's questions on the themes above, and `no` those on the subthemes.
   Order and repeats don't matter.
 - A line whose response exists, but that names no question, is ignored with a warning.
@@ -174,13 +176,13 @@ listed after them.
   one response, made from the text read under that name, unless it's a backup or begins with a dot.
 - **Just the responses at fault are refused.** Two copies are accepted exactly when their words,
   paragraph breaks and places of spaces match, and they share no stray closing tag. A line break
-  counts as a space. If any copy is missing or isn't accepted, the run is refused and each such
-  response is named.
+  outside a tag counts as a space. If any copy is missing or isn't accepted, the run is refused and
+  each such response is named.
 - **A quotation is an unbroken stretch of both readers' files,** once the tags and the backslash of
   each escape are out. Apart from that, only spacing changes and lines with nothing visible are
-  dropped. Only text between `{` and `>`, or `<` and `}`, is ever taken for a tag. But that can be the
-  respondent's own text if the readers didn't escape it, and then the quotation lacks it, sometimes
-  with no warning.
+  dropped. Only text between `{` and `>`, or `<` and `}`, in one paragraph is ever taken for a tag. But
+  that can be the respondent's own text if the readers didn't escape it, and then the quotation lacks
+  it, sometimes with no warning.
 - **A mark runs between its own two tags.** A closing tag closes the latest open mark of its theme,
   whatever other themes cross it. A mark that nothing closes ends with its paragraph. Every mark
   comes from the reader's tags, and every tag makes a mark or is noted for a warning.
@@ -217,26 +219,31 @@ listed after them.
   broken, even if the respondent typed a no-break space in it.
 
 These steps are only tested:
-- **Finding words and tags.** Each space or break is proved to end a word. Where a word ends without
-  one, which bracketed text is a tag, and which words a tag stands between are only tested. So it
-  isn't proved that a quotation starts and stops where the reader's tags do, or that the right words
-  are compared. [REVIEWS.md](REVIEWS.md) has cases where this goes wrong.
+- **Finding words and tags.** Each space or break outside a tag is proved to end a word. Where a word
+  ends without one, as at `...` or `。`, which bracketed text is a tag, and which words a tag stands
+  between are only tested. So it isn't proved that a quotation starts and stops where the reader's tags
+  do, or that the right words are compared. [Limits](#limits) has cases where they aren't.
 - **Reading a theme's name,** in a tag, a decision or `--theme`. That decides which spellings count
-  as one theme.
+  as one theme, including those that are wrapped or have direction marks.
 - **Reading a line of the decisions,** and so which lines are skipped or malformed.
 - **The list of questions,** including that it decides nothing unedited, and leaves nothing open once
   every `?` is answered.
 - **The rest of wrapping:** which lines are wrapped, that each takes as much as fits, and putting
   them back together.
-- **Running the steps and printing the results:** passing each step's answer to the next, leaving
-  backups unread, the report's order and layout, messages, warnings, line numbers and exit codes.
+- **Running the steps and printing the results:** reading the options, passing each step's answer to
+  the next, leaving backups unread, the report's order and layout, messages, warnings, line numbers and
+  exit codes.
 
 Stet's library is trusted to split text at line endings and spaces. The main tests are:
 - src/keystrokes.tests compares words, marks and warnings with an independent model. Its files are
   generated a character at a time, and it also tries a mark at every place in short texts. It
-  checks that other line endings and invisible characters on blank lines change nothing.
+  checks that other line endings, invisible characters on blank lines and wrapping a line, even inside
+  a tag, change nothing.
 - src/quotes.tests puts each of Unicode's symbols and brackets at the ends of a marked passage, and
-  tries every way for two readers to mark five words.
+  tries every way for two readers to mark five words. It checks that marks on opposite sides of an
+  ellipsis, a long dash, `。` or `、` share no word, and that each Chinese or Japanese letter is a word.
+- src/tags.tests and src/theme.tests put each direction mark at every place in short names, and in
+  generated ones.
 - src/consultation.tests generates respondents' text that looks like closing tags, and checks that
   it's quoted whole or refused.
 - src/model.tests compares whole reports with another, on responses that each reader has spaced,
@@ -245,8 +252,9 @@ Stet's library is trusted to split text at line endings and spaces. The main tes
   differs from the plain one only in the layout of its long lines.
 - src/wrapping.tests compares the breaks in generated lines with a slow model's, and test/large.py
   compares those in a whole report with Python's.
-- src/main.tests runs the command on simulated folders, some with generated names of backups, and
-  test/ runs the built program, on up to a million words.
+- src/main.tests runs the command on simulated folders, some with generated names of backups. With
+  generated options, it checks that a file of decisions is counted or else there's no report.
+- test/ runs the built program, on up to a million words.
 
 Indexes and arithmetic that aren't proved safe are checked at run time, and no proof says that a run
 finishes. The program can read only the two folders and the decisions file that it's given, and
