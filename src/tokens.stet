@@ -72,6 +72,7 @@ fn split_run(run: Str) -> List<Str> {
 
   var words = List<Str>(), start = 0, has_letters = false, is_complete = false
   for (at, c) in unicode.char_indices(run) {
+    // The words so far are just the text before `start`, wherever it was cut.
     invariant 0 <= start <= run.size and words.flat_map(word => word.bytes) == run.bytes[..start]
 
     if is_complete and stays_behind(run, at, c) { continue }

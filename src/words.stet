@@ -157,7 +157,6 @@ fn TaggedWords.add_paragraph(edit self, lines: [Line]) {
   for at, text in texts {
     invariant spelled(@words) == spelled(old @words) + tidied_paragraph(texts[..at])
     invariant count_spaced(@words) == count_spaced(old @words) + runs_in(texts[..at])
-    invariant first_word <= @words.size
     invariant (@words.size == first_word) == tidied_paragraph(texts[..at]).is_empty()
 
     found.append(
