@@ -45,8 +45,8 @@ mark opens with `{theme>` and closes with `<theme}`. Marks may overlap or cross:
   of an unclosed mark, and if the respondent wrote it, make it `{\if width>2m}` in both copies.
 - **A misspelled theme gets a row of its own,** which splits the count. Agree on the names first,
   look down the `counts` table for any others, and correct those tags.
-- **Thai and similar scripts are marked a phrase at a time.** They have no spaces between words, so a
-  mark takes the whole phrase between two spaces, and agreement counts that as one word. Put tags
+- **Thai, Lao, Khmer and Burmese are marked a phrase at a time.** They have no spaces between words, so
+  a mark takes the whole phrase between two spaces, and agreement counts that as one word. Put tags
   around whole phrases, and shorten a quotation by hand if you need less of it.
 - **Other punctuation with no space doesn't end a word.** An ellipsis, a long dash, `。` and `、` do,
   but `spaces,trees` is one word, and a mark on either half takes both. Punctuation that begins a mark

@@ -1,5 +1,6 @@
 // Compares a reading with a slow, plain model, on files that are generated a character at a time,
-// with tags anywhere. The model follows NOTES.md, and shares no code with the program.
+// with tags anywhere. The model follows README.md and NOTES.md, and shares no code with the
+// program.
 import unicode
 import ./reading { Mark, Reading }
 import ./words { Word }
