@@ -214,7 +214,7 @@ fn repeats_decisions() -> Bool {
   options.count(each => each.cut('=').0 == "--decisions") > 1
 }
 
-fn main() -> u8 {
+pub fn main() -> u8 {
   options = cli.read<Options>("themes") catch e { return cli.report(e) }
   if repeats_decisions() {
     return cli.report(cli.invalid("themes", "--decisions can be given only once"))

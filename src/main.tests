@@ -1,26 +1,8 @@
 // These tests run the real main on a simulated machine.
 import server/scenarios { CommandResult, run_command, start_command, write_file }
-
-fn with_folders(scene: fn()) {
-  scenarios.run(main, autostart: false, scene: scene, files: [
-    ("ana/1.txt", `{parking/cost>Permits cost too much.<parking/cost} Thanks.`),
-    ("ben/1.txt", `{Parking>Permits cost too much.<parking} Thanks.`),
-    ("ana/2.txt", `{shade>Plant oaks {parking>by the lot.<parking}<shade}`),
-    ("ben/2.txt", `{shade>Plant oaks<shade} by the lot.`),
-    ("ben/.DS_Store", "hidden files aren't responses"),
-  ])
-}
-
-// Gives each reader a folder with just their copy of 1.txt.
-fn with_copies(first: Str, second: Str, scene: fn()) {
-  scenarios.run(main, autostart: false, scene: scene, files: [
-    ("ana/1.txt", first),
-    ("ben/1.txt", second),
-  ])
-}
-
-fn refused(exit_code: Int, message: Str) -> CommandResult {
-  CommandResult { exit_code, stderr: "themes: {message}\n" }
+import ./command_tests/setup {
+  agreed, decide, no_spaces, no_spaces_marked, permits, permits_marked, refused, with_copies,
+  with_permits_and_oaks, with_responses,
 }
 
 const counts_table = """
@@ -34,14 +16,14 @@ const counts_table = """
   """
 
 test "respondents are counted by theme" with scenarios {
-  with_folders(() => {
+  with_permits_and_oaks(() => {
     expect run_command("ana ben/ --show counts") == CommandResult { stdout: counts_table }
   })
 }
 
 test "--theme keeps a theme and its subthemes, and doesn't make other themes unmarked"
     with scenarios {
-  with_folders(() => {
+  with_permits_and_oaks(() => {
     expect run_command("ana ben --theme Parking --show unmarked --show counts").stdout == """
       # Respondents, out of 2
 
@@ -60,7 +42,7 @@ test "--theme keeps a theme and its subthemes, and doesn't make other themes unm
 }
 
 test "--theme narrows the agreement, the quotations and the disagreements" with scenarios {
-  with_folders(() => {
+  with_permits_and_oaks(() => {
     sections = "--show agreement --show quotes --show disagreements"
     expect run_command("ana ben --theme shade --theme parking/cost {sections}").stdout == """
       # Agreement, over 10 words
@@ -94,7 +76,7 @@ test "--theme narrows the agreement, the quotations and the disagreements" with 
 }
 
 test "a theme comes once, however often --theme asks for it" with scenarios {
-  with_folders(() => {
+  with_permits_and_oaks(() => {
     again = each("parking", "PARKING", "parking/cost")
     expect run_command("ana ben --theme {again} --theme shade --theme parking")
       == run_command("ana ben")
@@ -102,7 +84,7 @@ test "a theme comes once, however often --theme asks for it" with scenarios {
 }
 
 test "one --theme that nobody marked stops the run, even beside good ones" with scenarios {
-  with_folders(() => {
+  with_permits_and_oaks(() => {
     name = each("cost", "parking/meters", "parking/", "/")
     expect run_command("ana ben --theme shade --theme {name} --theme parking")
       == refused(2, "nobody marked the theme \"{name}\"")
@@ -110,7 +92,7 @@ test "one --theme that nobody marked stops the run, even beside good ones" with 
 }
 
 test "a terminal isn't sent a respondent's escape codes, but a file keeps them" with scenarios {
-  with_folders(() => {
+  with_permits_and_oaks(() => {
     for reader in ["ana", "ben"] { write_file("{reader}/3.txt", "\{shade>a\u{1b}[2J<shade}") }
     expect run_command("ana ben").stdout.contains("> a\u{1b}[2J\n")
     expect run_command("ana ben", has_terminal: true).stdout.contains("> a\u{fffd}[2J")
@@ -128,14 +110,14 @@ fn printed_quotation(text: Str) -> Text {
 test "a quotation's characters go from the file to the output unchanged" with scenarios {
   text = "“It’s ‘TOO’ tall”—naïve, nai\u{308}ve… ﬁve ½ m² £5 &amp; \"a\" 'b' \\n %s "
     + "co\u{ad}op a\u{200b}b a\u{feff}b \u{202b}שלום\u{202c} ＡＢ 停车。 👩\u{200d}🦽 \u{0}!"
-  with_folders(() => { expect printed_quotation(text) == "> {text}\n" })
+  with_permits_and_oaks(() => { expect printed_quotation(text) == "> {text}\n" })
 }
 
 test "a quotation keeps any generated characters" (drawn: List<Char>) with scenarios {
   // Spacing is tidied, and the ends of a tag could make one. The models cover both.
   kept = drawn.filter(c => not c.is_space() and c is not '>' | '}')
   text = "a" + kept.map(c => "{c}").join("") + "z"
-  with_folders(() => { expect printed_quotation(text) == "> {text}\n" })
+  with_permits_and_oaks(() => { expect printed_quotation(text) == "> {text}\n" })
 }
 
 test "marks that touch but share no word are each credited to their own reader" with scenarios {
@@ -165,7 +147,7 @@ test "marks that touch but share no word are each credited to their own reader" 
 }
 
 test "a slip is a warning, and the report goes on" with scenarios {
-  with_folders(() => {
+  with_permits_and_oaks(() => {
     write_file("ben/2.txt", `{shade>Plant oaks by the lot.`)
     expect run_command("ana ben --show counts") == CommandResult {
       stdout: counts_table,
@@ -175,7 +157,7 @@ test "a slip is a warning, and the report goes on" with scenarios {
 }
 
 test "there's no report unless both readers have the same texts" with scenarios {
-  with_folders(() => {
+  with_permits_and_oaks(() => {
     write_file("ana/3.txt", "No")
     expect run_command("ana ben") == refused(1, "3.txt: ben has no copy")
 
@@ -219,7 +201,7 @@ test "once it's escaped it's quoted, and a stray tag in one copy is only a warni
 }
 
 test "a file is a response whatever its name, and even if it's empty" with scenarios {
-  with_folders(() => {
+  with_permits_and_oaks(() => {
     name = each("3", "3.md", "3.TXT", "3.txt~", "#3#", "_3", "-3", "a b.v2.txt", "Åsa.txt")
     (one, other) = each(("ana", "ben"), ("ben", "ana"))
     write_file("{one}/{name}", "")
@@ -234,11 +216,9 @@ test "a file is a response whatever its name, and even if it's empty" with scena
   })
 }
 
-const no_spaces = "\{parking>No spaces.<parking}\n"
-
 test "a backup isn't a second respondent" with scenarios {
-  with_copies(no_spaces, no_spaces, () => {
-    for reader in ["ana", "ben"] { write_file("{reader}/1.txt~", no_spaces) }
+  with_copies(no_spaces_marked, no_spaces_marked, () => {
+    for reader in ["ana", "ben"] { write_file("{reader}/1.txt~", no_spaces_marked) }
     expect run_command("ana ben --show counts") == CommandResult {
       stdout: """
         # Respondents, out of 1
@@ -257,7 +237,7 @@ test "a backup isn't a second respondent" with scenarios {
 }
 
 test "one reader may have a backup, and a name with no original is a response" with scenarios {
-  with_copies(no_spaces, no_spaces, () => {
+  with_copies(no_spaces_marked, no_spaces_marked, () => {
     write_file("ben/1.txt.bak", "\{shade>No spaces.<shade}\n")
     for reader in ["ana", "ben"] {
       write_file("{reader}/2.txt~", "\{parking>Permits cost too much.<parking}\n")
@@ -307,7 +287,7 @@ fn fill_folder(reader: Str, names: [FileName]) -> (List<Text>, List<Text>) {
       backups.add(name.text())
     } else {
       responses.add(name.text())
-      write_file("{reader}/{name.text()}", no_spaces)
+      write_file("{reader}/{name.text()}", no_spaces_marked)
     }
   }
 
@@ -321,7 +301,7 @@ test "every name is one response, or is hidden, or is a backup" (
 ) with scenarios {
   // Drawn names seldom have their originals beside them, so this one always does.
   common = in_both + [FileName { is_hidden: false, stem: :a, endings: [] }]
-  scenarios.run(main, autostart: false, scene: () => {
+  with_responses([], () => {
     (ana, anas_backups) = fill_folder("ana", common + anas_own)
     (ben, bens_backups) = fill_folder("ben", common + bens_own)
     var problems = "", warnings = ""
@@ -348,14 +328,14 @@ test "every name is one response, or is hidden, or is a backup" (
 }
 
 test "a subfolder is refused, so that the responses in it aren't overlooked" with scenarios {
-  with_folders(() => {
+  with_permits_and_oaks(() => {
     for reader in ["ana", "ben"] { write_file("{reader}/late/3.txt", "No towers.") }
     expect run_command("ana ben") == refused(2, "ana/late: it's a folder")
   })
 }
 
 test "every response that's at fault is listed" with scenarios {
-  with_folders(() => {
+  with_permits_and_oaks(() => {
     write_file("ana/0", "No")
     write_file("ben/2.txt", "Plant oaks by the")
     write_file("ben/3", "Yes")
@@ -372,7 +352,7 @@ test "every response that's at fault is listed" with scenarios {
 }
 
 test "input that can't be used exits with 2" with scenarios {
-  with_folders(() => {
+  with_permits_and_oaks(() => {
     expect run_command("ana").exit_code == 2
     expect run_command("ana ben --show everything").exit_code == 2
     expect run_command("ana cy") == refused(2, "cy: no such file or folder")
@@ -390,22 +370,10 @@ test "readers are named after their folders" {
 }
 
 test "a reader that goes away ends the tool with 141" with scenarios {
-  with_folders(() => {
+  with_permits_and_oaks(() => {
     process = start_command("ana ben")
     process.close_output()
     expect process.wait_for_exit(1m) == 141
-  })
-}
-
-// Takes each response's name, and then Ana's and Ben's copy of it.
-fn with_responses(responses: [(Str, Str, Str)], scene: fn()) {
-  scenarios.run(main, autostart: false, scene: () => {
-    for (name, first, second) in responses {
-      write_file("ana/{name}", first)
-      write_file("ben/{name}", second)
-    }
-
-    scene()
   })
 }
 
@@ -456,14 +424,6 @@ test "questions are listed with their quotations, and what the other reader mark
     expect not run_command("ana ben").stdout.contains("# Questions")
   })
 }
-
-fn decide(text: Str, options: Str = "") -> CommandResult {
-  write_file("decisions.txt", text)
-  run_command("ana ben --decisions decisions.txt {options}")
-}
-
-const permits = "Permits cost too much."
-const permits_marked = `{parking/cost>Permits cost too much.<parking/cost}`
 
 test "a yes answers upward and a no downward, and the open questions come last" with scenarios {
   names = ["1.txt", "2.txt", "3.txt", "4.txt"]
@@ -900,7 +860,7 @@ test "the widest width leaves a long line alone" with scenarios {
 test "a width has to be a whole number from 20 to 1000" with scenarios {
   width =
     each("19", "1001", "0", "-30", "30.5", "1e2", "0x20", "wide", "''", "", "18446744073709551646")
-  with_folders(() => {
+  with_permits_and_oaks(() => {
     ended = run_command("ana ben --width {width}")
     expect ended.exit_code == 2 and ended.stdout == "" and ended.stderr.contains("--width")
   })
@@ -921,7 +881,7 @@ test "a terminal gets the same breaks as a file" with scenarios {
 test "a wrapped list keeps its ? lines whole, so it can still be answered" with scenarios {
   // If these were wrapped, the second would be answered as 1.txt, and the third would answer it.
   name = each("late reply from the garden club.txt", "1.txt #2-of-2", `late.txt no {parking} 1.txt`)
-  responses = [(name, no_spaces, "No spaces."), ("1.txt", no_spaces, "No spaces.")]
+  responses = [(name, no_spaces_marked, no_spaces), ("1.txt", no_spaces_marked, no_spaces)]
   options = "--show questions --width 21"
   with_responses(responses, () => {
     list = run_command("ana ben {options}").stdout
@@ -939,20 +899,15 @@ test "a file's name that only looks like a question is wrapped" with scenarios {
   })
 }
 
-// Both readers have the same copy of each response, and they're named 1.txt, 2.txt and so on.
-fn with_agreed(copies: [Text], scene: fn()) {
-  names = List.filled_by(copies.size, at => "{at + 1}.txt")
-  responses = List.filled_by(copies.size, at => (names[at][..], copies[at][..], copies[at][..]))
-  with_responses(responses, scene)
-}
-
 test "a quotation stops at an ellipsis or a long dash, however it was typed" with scenarios {
-  copies: List<Text> = [
-    `{parking>No spaces<parking}...{shade>trees are lovely<shade}`,
+  three_kinds =
     `{parking>The lot is full<parking}--{shade>keep the oaks<shade}―{parking>meters too<parking}`
-      + `....{shade>5 elms<shade}`,
+      + `....{shade>5 elms<shade}`
+  responses = [
+    agreed("1.txt", `{parking>No spaces<parking}...{shade>trees are lovely<shade}`),
+    agreed("2.txt", three_kinds),
   ]
-  with_agreed(copies, () => {
+  with_responses(responses, () => {
     expect run_command("ana ben --show quotes") == CommandResult {
       stdout: """
         # Quotations
@@ -1048,11 +1003,11 @@ test "a tag is read whole when one copy's line is wrapped inside it" with scenar
 }
 
 test "a tag or an escape may be wrapped in both copies, but only inside a name" with scenarios {
-  copies: List<Text> = [
-    "Sadly, \{bus\r\n\tstop>no shelter.<bus\r\nstop} I like \{shade>the oaks.\r\n",
-    "Write \{\\bus\nstop> or \{bus\n> or \{bus\n\nstop> here.\n",
+  responses = [
+    agreed("1.txt", "Sadly, \{bus\r\n\tstop>no shelter.<bus\r\nstop} I like \{shade>the oaks.\r\n"),
+    agreed("2.txt", "Write \{\\bus\nstop> or \{bus\n> or \{bus\n\nstop> here.\n"),
   ]
-  with_agreed(copies, () => {
+  with_responses(responses, () => {
     expect run_command("ana ben --show quotes --show unmarked") == CommandResult {
       stdout: """
         # Quotations
@@ -1094,11 +1049,14 @@ test "a tag or an escape may be wrapped in both copies, but only inside a name" 
 
 // Ana alone marks 1.txt and 2.txt, and each day's file answers one of the two questions.
 fn with_two_days(scene: fn()) {
-  with_responses([("1.txt", no_spaces, "No spaces."), ("2.txt", no_spaces, "No spaces.")], () => {
-    write_file("monday.txt", `yes {parking} 1.txt`)
-    write_file("tuesday.txt", `yes {parking} 2.txt`)
-    scene()
-  })
+  with_responses(
+    [("1.txt", no_spaces_marked, no_spaces), ("2.txt", no_spaces_marked, no_spaces)],
+    () => {
+      write_file("monday.txt", `yes {parking} 1.txt`)
+      write_file("tuesday.txt", `yes {parking} 2.txt`)
+      scene()
+    },
+  )
 }
 
 test "a second file of decisions is refused" with scenarios {
@@ -1109,7 +1067,8 @@ test "a second file of decisions is refused" with scenarios {
 }
 
 test "--width may be repeated, and only the last is checked and used" with scenarios {
-  with_agreed([`{shade>The bus stop is an oven in July.<shade}`], () => {
+  text = `{shade>The bus stop is an oven in July.<shade}`
+  with_copies(text, text, () => {
     expect run_command("ana ben --show quotes --width {each(20, 5)} --width 30").stdout == """
       # Quotations
 
@@ -1156,19 +1115,19 @@ test "a file of decisions is counted, or else there's no report" (
 test "a folder or a theme that's named like the option isn't a second file" with scenarios {
   with_two_days(() => {
     for reader in ["--decisions", "ben"] { write_file("./{reader}/1.txt", `{--decisions>a`) }
-    write_file("./--decisions/2.txt", "No spaces.")
+    write_file("./--decisions/2.txt", no_spaces)
     run = run_command("--decisions monday.txt --theme=--decisions -- --decisions ben")
     expect run.exit_code == 0
   })
 }
 
 test "a Japanese or Chinese quotation doesn't take the next clause's figure" with scenarios {
-  copies: List<Text> = [
-    `{shops>近くにスーパー<shops}、{parking>100台の駐車場<parking}がほしい。`,
-    `{rent>房租涨了50%<rent}。{trees>20棵树被砍了<trees}。`,
-    `{shops>センター<shops}{parking>2階の駐車場<parking}`,
+  responses = [
+    agreed("1.txt", `{shops>近くにスーパー<shops}、{parking>100台の駐車場<parking}がほしい。`),
+    agreed("2.txt", `{rent>房租涨了50%<rent}。{trees>20棵树被砍了<trees}。`),
+    agreed("3.txt", `{shops>センター<shops}{parking>2階の駐車場<parking}`),
   ]
-  with_agreed(copies, () => {
+  with_responses(responses, () => {
     expect run_command("ana ben --show quotes") == CommandResult {
       stdout: """
         # Quotations
