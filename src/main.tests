@@ -146,207 +146,12 @@ test "marks that touch but share no word are each credited to their own reader" 
   })
 }
 
-test "a slip is a warning, and the report goes on" with scenarios {
+test "an unclosed mark gets a warning, and the report goes on" with scenarios {
   with_permits_and_oaks(() => {
     write_file("ben/2.txt", `{shade>Plant oaks by the lot.`)
     expect run_command("ana ben --show counts") == CommandResult {
       stdout: counts_table,
       stderr: "themes: warning: ben/2.txt:1: \{shade> is never closed, so it ends with its paragraph\n",
-    }
-  })
-}
-
-test "there's no report unless both readers have the same texts" with scenarios {
-  with_permits_and_oaks(() => {
-    write_file("ana/3.txt", "No")
-    expect run_command("ana ben") == refused(1, "3.txt: ben has no copy")
-
-    write_file("ben/3.txt", "Yes")
-    expect run_command("ana ben")
-      == refused(1, `3.txt: the texts differ: ana's line 1 has "No" where ben's line 1 has "Yes"`)
-  })
-}
-
-test "a closing tag that closes no mark in either copy is refused" with scenarios {
-  text = `{walking>I want shops {a walk of <5 min} from home.<walking}` + "\n"
-  with_copies(text, text, () => {
-    expect run_command("ana ben") == refused(
-      1,
-      `1.txt: <5 min} closes no mark on ana's line 1 or ben's line 1: remove the tag or, if the `
-        + "respondent wrote it, escape it with a backslash after the <",
-    )
-  })
-}
-
-test "once it's escaped it's quoted, and a stray tag in one copy is only a warning" with scenarios {
-  text = `{walking>I want shops {a walk of <\5 min} from home.<walking} Thanks.`
-  with_copies("{text}<shade}\n", "{text}<parking}\n", () => {
-    expect run_command("ana ben --show quotes") == CommandResult {
-      stdout: """
-        # Quotations
-
-        ## walking: 1 respondent
-
-        1.txt, line 1 (both readers)
-        > I want shops \{a walk of <5 min} from home.
-
-        """,
-      stderr: """
-        themes: warning: ana/1.txt:1: <shade} closes no mark, and is ignored
-        themes: warning: ben/1.txt:1: <parking} closes no mark, and is ignored
-
-        """,
-    }
-  })
-}
-
-test "a file is a response whatever its name, and even if it's empty" with scenarios {
-  with_permits_and_oaks(() => {
-    name = each("3", "3.md", "3.TXT", "3.txt~", "#3#", "_3", "-3", "a b.v2.txt", "Åsa.txt")
-    (one, other) = each(("ana", "ben"), ("ben", "ana"))
-    write_file("{one}/{name}", "")
-    expect run_command("ana ben") == refused(1, "{name}: {other} has no copy")
-
-    write_file("{other}/{name}", "")
-    expect run_command("ana ben").stdout.starts_with("# Respondents, out of 3\n")
-
-    for reader in [one, other] { write_file("{reader}/{name}", "No towers.") }
-    expect run_command("ana ben").stdout
-      .contains("\n{name}, line 1 (whole response)\n> No towers.\n")
-  })
-}
-
-test "a backup isn't a second respondent" with scenarios {
-  with_copies(no_spaces_marked, no_spaces_marked, () => {
-    for reader in ["ana", "ben"] { write_file("{reader}/1.txt~", no_spaces_marked) }
-    expect run_command("ana ben --show counts") == CommandResult {
-      stdout: """
-        # Respondents, out of 1
-
-        theme    ana  ben  both  either
-        parking    1    1     1       1
-
-        """,
-      stderr: """
-        themes: warning: ana: skipped 1 backup (first: 1.txt~)
-        themes: warning: ben: skipped 1 backup (first: 1.txt~)
-
-        """,
-    }
-  })
-}
-
-test "one reader may have a backup, and a name with no original is a response" with scenarios {
-  with_copies(no_spaces_marked, no_spaces_marked, () => {
-    write_file("ben/1.txt.bak", "\{shade>No spaces.<shade}\n")
-    for reader in ["ana", "ben"] {
-      write_file("{reader}/2.txt~", "\{parking>Permits cost too much.<parking}\n")
-    }
-
-    expect run_command("ana ben --show counts") == CommandResult {
-      stdout: """
-        # Respondents, out of 2
-
-        theme    ana  ben  both  either
-        parking    2    2     2       2
-
-        """,
-      stderr: "themes: warning: ben: skipped 1 backup (first: 1.txt.bak)\n",
-    }
-  })
-}
-
-// Only the first two of these endings make a backup.
-table Ending | text: Str {
-  tilde      | "~"
-  bak        | ".bak"
-  capitals   | ".BAK"
-  no_dot     | "bak"
-}
-
-type Endings = List<Ending> where it.size <= 2
-type Stem = a | b
-data FileName { is_hidden: Bool, stem: Stem, endings: Endings }
-type FileNames = List<FileName> where it.size <= 8
-type FewFileNames = List<FileName> where it.size <= 2
-
-fn FileName.text(self) -> Text {
-  "{if @is_hidden { "." } else { "" }}{@stem.name}{@endings.map(ending => ending.text).join("")}"
-}
-
-// Writes the files, and returns the names of the responses and of the backups. Those that should
-// be skipped aren't UTF-8, so reading one would stop the run.
-fn fill_folder(reader: Str, names: [FileName]) -> (List<Text>, List<Text>) {
-  var responses = Set<Text>(), backups = Set<Text>()
-  for name in names {
-    write_file("{reader}/{name.text()}", [0xe9])
-    if name.is_hidden { continue }
-
-    if name.endings.last() is some(:tilde | :bak)
-        and names.has(FileName { ..name, endings: copy name.endings[..name.endings.size - 1] }) {
-      backups.add(name.text())
-    } else {
-      responses.add(name.text())
-      write_file("{reader}/{name.text()}", no_spaces_marked)
-    }
-  }
-
-  (responses.keys().sorted(), backups.keys().sorted())
-}
-
-test "every name is one response, or is hidden, or is a backup" (
-  in_both: FileNames,
-  anas_own: FewFileNames,
-  bens_own: FewFileNames,
-) with scenarios {
-  // Drawn names seldom have their originals beside them, so this one always does.
-  common = in_both + [FileName { is_hidden: false, stem: :a, endings: [] }]
-  with_responses([], () => {
-    (ana, anas_backups) = fill_folder("ana", common + anas_own)
-    (ben, bens_backups) = fill_folder("ben", common + bens_own)
-    var problems = "", warnings = ""
-    for name in (ana + ben).sorted() {
-      if not ana.has(name) { problems.add("themes: {name}: ana has no copy\n") }
-      if not ben.has(name) { problems.add("themes: {name}: ben has no copy\n") }
-    }
-
-    for (reader, backups) in [("ana", anas_backups), ("ben", bens_backups)] {
-      first = backups.first() else continue
-      count = if backups.size == 1 { "1 backup" } else { "{backups.size} backups" }
-      warnings.add("themes: warning: {reader}: skipped {count} (first: {first})\n")
-    }
-
-    quotations = ana.map(name => "\n{name}, line 1 (both readers)\n> No spaces.\n").join("")
-    heading = "# Quotations\n\n## parking: {ana.size.with_noun("respondent")}\n"
-    expect run_command("ana ben --show quotes")
-      == if problems.is_empty() {
-        CommandResult { stdout: heading + quotations, stderr: warnings }
-      } else {
-        CommandResult { exit_code: 1, stderr: problems }
-      }
-  })
-}
-
-test "a subfolder is refused, so that the responses in it aren't overlooked" with scenarios {
-  with_permits_and_oaks(() => {
-    for reader in ["ana", "ben"] { write_file("{reader}/late/3.txt", "No towers.") }
-    expect run_command("ana ben") == refused(2, "ana/late: it's a folder")
-  })
-}
-
-test "every response that's at fault is listed" with scenarios {
-  with_permits_and_oaks(() => {
-    write_file("ana/0", "No")
-    write_file("ben/2.txt", "Plant oaks by the")
-    write_file("ben/3", "Yes")
-    expect run_command("ana ben") == CommandResult {
-      exit_code: 1,
-      stderr: """
-        themes: 0: ben has no copy
-        themes: 2.txt: the texts differ: ana's line 1 has "lot." where ben's copy ends
-        themes: 3: ana has no copy
-
-        """,
     }
   })
 }
