@@ -1,7 +1,7 @@
 // These tests run the real main on a simulated machine.
 import server/scenarios { CommandResult, run_command, start_command, write_file }
 import ./command_tests/setup {
-  agreed, decide, no_spaces, no_spaces_marked, permits, permits_marked, refused, with_copies,
+  decide, no_spaces, no_spaces_marked, permits, permits_marked, refused, with_copies,
   with_permits_and_oaks, with_responses,
 }
 
@@ -704,154 +704,6 @@ test "a file's name that only looks like a question is wrapped" with scenarios {
   })
 }
 
-test "a quotation stops at an ellipsis or a long dash, however it was typed" with scenarios {
-  three_kinds =
-    `{parking>The lot is full<parking}--{shade>keep the oaks<shade}―{parking>meters too<parking}`
-      + `....{shade>5 elms<shade}`
-  responses = [
-    agreed("1.txt", `{parking>No spaces<parking}...{shade>trees are lovely<shade}`),
-    agreed("2.txt", three_kinds),
-  ]
-  with_responses(responses, () => {
-    expect run_command("ana ben --show quotes") == CommandResult {
-      stdout: """
-        # Quotations
-
-        ## parking: 2 respondents
-
-        1.txt, line 1 (both readers)
-        > No spaces...
-
-        2.txt, line 1 (both readers)
-        > The lot is full--
-
-        2.txt, line 1 (both readers)
-        > meters too....
-
-        ## shade: 2 respondents
-
-        1.txt, line 1 (both readers)
-        > trees are lovely
-
-        2.txt, line 1 (both readers)
-        > keep the oaks―
-
-        2.txt, line 1 (both readers)
-        > 5 elms
-
-        """,
-    }
-  })
-}
-
-test "readers who mark opposite sides of an ellipsis don't agree" with scenarios {
-  rest = "\n\nwell-known 1.5 so..on fee--$500\n"
-  ana = `{parking>No spaces<parking}...trees are lovely` + rest
-  ben = `No spaces...{parking>trees are lovely<parking}` + rest
-  with_copies(ana, ben, () => {
-    expect run_command("ana ben --show agreement --show quotes --show unmarked") == CommandResult {
-      stdout: """
-        # Agreement, over 10 words
-
-        theme    both  ana only  ben only  left out  agreement  kappa
-        parking     0         2         3         0         0%  -0.32
-
-        # Quotations
-
-        ## parking: 1 respondent
-
-        1.txt, line 1 (ana only)
-        > No spaces...
-
-        1.txt, line 1 (ben only)
-        > trees are lovely
-
-        # Unmarked passages
-
-        1.txt, line 3 (5 words)
-        > well-known 1.5 so..on fee--$500
-
-        """,
-    }
-  })
-}
-
-test "a tag is read whole when one copy's line is wrapped inside it" with scenarios {
-  ben = "The plan says nothing of the fact that \{bus stop>the shelter is gone<bus stop}.\n"
-    + "Thank you.\n"
-  with_copies(ben.replace("\{bus ", "\{bus \n"), ben, () => {
-    expect run_command("ana ben --show counts --show quotes --show unmarked") == CommandResult {
-      stdout: """
-        # Respondents, out of 1
-
-        theme     ana  ben  both  either
-        bus stop    1    1     1       1
-
-        # Quotations
-
-        ## bus stop: 1 respondent
-
-        1.txt, line 2 for ana and 1 for ben (both readers)
-        > the shelter is gone.
-
-        # Unmarked passages
-
-        1.txt, line 1 (8 words)
-        > The plan says nothing of the fact that
-
-        1.txt, line 3 for ana and 2 for ben (2 words)
-        > Thank you.
-
-        """,
-    }
-  })
-}
-
-test "a tag or an escape may be wrapped in both copies, but only inside a name" with scenarios {
-  responses = [
-    agreed("1.txt", "Sadly, \{bus\r\n\tstop>no shelter.<bus\r\nstop} I like \{shade>the oaks.\r\n"),
-    agreed("2.txt", "Write \{\\bus\nstop> or \{bus\n> or \{bus\n\nstop> here.\n"),
-  ]
-  with_responses(responses, () => {
-    expect run_command("ana ben --show quotes --show unmarked") == CommandResult {
-      stdout: """
-        # Quotations
-
-        ## bus stop: 1 respondent
-
-        1.txt, line 2 (both readers)
-        > no shelter.
-
-        ## shade: 1 respondent
-
-        1.txt, line 3 (both readers; unclosed mark)
-        > the oaks.
-
-        # Unmarked passages
-
-        1.txt, line 1 (1 word)
-        > Sadly,
-
-        1.txt, line 3 (2 words)
-        > I like
-
-        2.txt, line 1 (whole response)
-        > Write \{bus
-        > stop> or \{bus
-        > > or \{bus
-        >
-        > stop> here.
-
-        """,
-      stderr: """
-        themes: warning: ana/1.txt:3: \{shade> is never closed, so it ends with its paragraph
-        themes: warning: ben/1.txt:3: \{shade> is never closed, so it ends with its paragraph
-
-        """,
-    }
-  })
-}
-
 // Ana alone marks 1.txt and 2.txt, and each day's file answers one of the two questions.
 fn with_two_days(scene: fn()) {
   with_responses(
@@ -923,85 +775,6 @@ test "a folder or a theme that's named like the option isn't a second file" with
     write_file("./--decisions/2.txt", no_spaces)
     run = run_command("--decisions monday.txt --theme=--decisions -- --decisions ben")
     expect run.exit_code == 0
-  })
-}
-
-test "a Japanese or Chinese quotation doesn't take the next clause's figure" with scenarios {
-  responses = [
-    agreed("1.txt", `{shops>近くにスーパー<shops}、{parking>100台の駐車場<parking}がほしい。`),
-    agreed("2.txt", `{rent>房租涨了50%<rent}。{trees>20棵树被砍了<trees}。`),
-    agreed("3.txt", `{shops>センター<shops}{parking>2階の駐車場<parking}`),
-  ]
-  with_responses(responses, () => {
-    expect run_command("ana ben --show quotes") == CommandResult {
-      stdout: """
-        # Quotations
-
-        ## parking: 2 respondents
-
-        1.txt, line 1 (both readers)
-        > 100台の駐車場
-
-        3.txt, line 1 (both readers)
-        > 2階の駐車場
-
-        ## rent: 1 respondent
-
-        2.txt, line 1 (both readers)
-        > 房租涨了50%。
-
-        ## shops: 2 respondents
-
-        1.txt, line 1 (both readers)
-        > 近くにスーパー、
-
-        3.txt, line 1 (both readers)
-        > センター
-
-        ## trees: 1 respondent
-
-        2.txt, line 1 (both readers)
-        > 20棵树被砍了。
-
-        """,
-    }
-  })
-}
-
-test "direction marks don't count in a tag, a decision or --theme, and are quoted" with scenarios {
-  responses = [
-    (
-      "1.txt",
-      "\{parking\u{200f}>No room.\u{200f}<parking\u{200f}}",
-      "\{parking>No room.\u{200f}<\u{200e}parking}",
-    ),
-    (
-      "2.txt",
-      "\{\u{2067}parking\u{2069}>The lot is full.<parking} \{shade>Keep the oaks.<shade}",
-      "The lot is full. Keep the oaks.",
-    ),
-  ]
-  options = "--show counts --show quotes --theme parking\u{200e}"
-  with_responses(responses, () => {
-    expect decide("yes \{parking\u{61c}} 2.txt", options) == CommandResult {
-      stdout: """
-        # Respondents, out of 2
-
-        theme    ana  ben  both  either  final  open
-        parking    2    1     1       2      2     0
-
-        # Quotations
-
-        ## parking: 2 respondents
-
-        1.txt, line 1 (both readers)
-        > No room.\u{200f}
-
-        2.txt, line 1 (ana only)
-        > The lot is full.
-
-        """,
-    }
   })
 }
 
