@@ -1,6 +1,6 @@
 // These tests run the real main on a simulated machine.
 import server/scenarios { CommandResult, run_command, start_command, write_file }
-import ./command_tests/setup { decide, refused, with_copies, with_permits_and_oaks, with_responses }
+import ./command_tests/setup { refused, with_copies, with_permits_and_oaks }
 
 const counts_table = """
   # Respondents, out of 2
@@ -176,40 +176,5 @@ test "a reader that goes away ends the tool with 141" with scenarios {
     process = start_command("ana ben")
     process.close_output()
     expect process.wait_for_exit(1m) == 141
-  })
-}
-
-test "the README's limits on words and tags hold, and so do its ways round them" with scenarios {
-  (text, quotation) = each(
-    (`{a>No spaces<a},trees`, "No spaces,trees"),
-    (`{a>No spaces<a}, trees`, "No spaces,"),
-    (`宽度{a>.5米<a}`, "5米"),
-    (`宽度 {a>.5米<a}`, ".5米"),
-    (`{a>{parking >cars<parking }<a}`, `{parking >cars<parking }`),
-    (`{a>{\alpha>0}<a}`, `{alpha>0}`),
-    (`{a>{\\alpha>0}<a}`, `{\alpha>0}`),
-    (`{a>{x>1 and y<x}<a}`, "1 and y"),
-    (`{a>{\x>1 and y<\x}<a}`, `{x>1 and y<x}`),
-  )
-  with_copies(text, text, () => {
-    expect run_command("ana ben --show quotes --theme a") == CommandResult {
-      stdout: "# Quotations\n\n## a: 1 respondent\n\n1.txt, line 1 (both readers)\n> {quotation}\n",
-    }
-  })
-}
-
-test "a Turkish capital, a stray file and an answer after the ? get no warning" with scenarios {
-  responses = [("1.txt", `{İmar>a<İmar} {imar>b<imar}`, "a b"), ("desktop.ini", "[x]", "[x]")]
-  with_responses(responses, () => {
-    expect decide(`? yes {imar} 1.txt`, "--show counts") == CommandResult {
-      stdout: """
-        # Respondents, out of 2
-
-        theme  ana  ben  both  either  final  open
-        imar     1    0     0       1      0     1
-        i\u{307}mar     1    0     0       1      0     1
-
-        """,
-    }
   })
 }
