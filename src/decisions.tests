@@ -18,7 +18,7 @@ test "questions, comments, quotations and blank lines are skipped" {
   expect parse(text + "\nno \{q} b") == [entry(2, :no, "q", "b")]
 }
 
-test "any other line is malformed" {
+test "a line is malformed unless it has an answer, a theme in braces and a name" {
   text = each(
     "yes",
     "yes p a",

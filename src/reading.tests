@@ -59,7 +59,7 @@ test "a mark that holds no word is a slip" {
   expect slips_of(text) == ["1 empty x"]
 }
 
-test "a mark inside a word is a slip too, unless it holds a letter" {
+test "a mark inside a word is a slip, unless it holds a letter" {
   text = each(`un{x><x}safe`, `well{x>-<x}known`, `?{x><x}!`)
   expect marks_of(text).is_empty()
   expect slips_of(text) == ["1 empty x"]

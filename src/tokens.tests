@@ -10,7 +10,7 @@ test "a long dash or an ellipsis ends a word" {
   expect words_of("—cars—and…trees— — so") == "—cars—|and…|trees—|—|so"
 }
 
-test "so does one that's typed as hyphens or full stops, and the word keeps them all" {
+test "two hyphens or three full stops end a word, which keeps the whole run of them" {
   expect words_of("--cars--and...trees―so....5---$5") == "--cars--|and...|trees―|so....|5---|$5"
   expect words_of(`"cars..."--"and"--.5`) == `"cars..."--|"and"--|.5`
   expect words_of("well-known so..on a-.-b") == "well-known|so..on|a-.-b"

@@ -1,6 +1,6 @@
 // What the report prints, and where it goes.
 import server/scenarios { CommandResult, run_command, start_command, write_file }
-import ./setup { with_copies, with_permits_and_oaks }
+import ./setup { agreed, with_copies, with_permits_and_oaks, with_responses }
 
 const counts_table = """
   # Respondents, out of 2
@@ -23,6 +23,116 @@ fn printed_quotation(text: Str) -> Text {
 test "respondents are counted by theme" with scenarios {
   with_permits_and_oaks(() => {
     expect run_command("ana ben/ --show counts") == CommandResult { stdout: counts_table }
+  })
+}
+
+test "a response counts once however it spells a theme, and 10.txt comes before 2.txt"
+    with scenarios {
+  oaks = `{Street  Trees>Keep the oaks.<street trees} Also, `
+    + "\{street trees/cost>elms are cheap.<STREET TREES/COST}\n"
+  responses = [
+    agreed("2.txt", oaks),
+    agreed("10.txt", "\{street trees>Plant more.<street trees}\n"),
+    agreed("3.txt", ""),
+  ]
+  with_responses(responses, () => {
+    write_file("ben/.notes", "\{parking>Ask about this.<parking}\n")
+    expect run_command("ana ben --show counts --show quotes") == CommandResult {
+      stdout: """
+        # Respondents, out of 3
+
+        theme              ana  ben  both  either
+        street trees         2    2     2       2
+        street trees/cost    1    1     1       1
+
+        # Quotations
+
+        ## street trees: 2 respondents
+
+        10.txt, line 1 (both readers)
+        > Plant more.
+
+        2.txt, line 1 (both readers)
+        > Keep the oaks.
+
+        2.txt, line 1 (both readers)
+        > elms are cheap.
+
+        ## street trees/cost: 1 respondent
+
+        2.txt, line 1 (both readers)
+        > elms are cheap.
+
+        """,
+    }
+  })
+}
+
+test "crossing marks are compared word by word, and an unclosed one is left out" with scenarios {
+  ana = "\{parking>The lot \{shade>has trees.<parking} Keep them.<shade}\n\n\{noise>Trucks wake us.\n\nThank you.\n"
+  ben = "\{parking>The lot has trees.<parking} \{parks>Keep them.<parks}\n\n\{noise>Trucks wake us.<noise}\n\nThank you.\n"
+  with_copies(ana, ben, () => {
+    expect run_command("ana ben --show agreement --show disagreements --show unmarked")
+      == CommandResult {
+        stdout: """
+          # Agreement, over 11 words
+
+          theme    both  ana only  ben only  left out  agreement  kappa
+          noise       0         0         0         3          -      -
+          parking     4         0         0         0       100%   1.00
+          parks       0         0         2         0         0%   0.00
+          shade       0         4         0         0         0%   0.00
+
+          # Disagreements
+
+          1.txt, line 1 (ana only: shade)
+          > has trees. Keep them.
+
+          1.txt, line 1 (ben only: parks)
+          > Keep them.
+
+          # Unmarked passages
+
+          1.txt, line 5 (2 words)
+          > Thank you.
+
+          """,
+        stderr: "themes: warning: ana/1.txt:3: \{noise> is never closed, so it ends with its paragraph\n",
+      }
+  })
+}
+
+test "every section is printed even if nobody marked anything" with scenarios {
+  with_responses([], () => {
+    for reader in ["ana", "ben"] {
+      write_file("plan/{reader}/1.txt", "When does the library reopen?\n")
+    }
+
+    expect run_command("plan/ana plan/ben") == CommandResult {
+      stdout: """
+        # Respondents, out of 1
+
+        None.
+
+        # Agreement, over 5 words
+
+        None.
+
+        # Quotations
+
+        None.
+
+        # Disagreements
+
+        None.
+
+        # Unmarked passages
+
+        1.txt, line 1 (whole response)
+        > When does the library reopen?
+
+        """,
+    }
   })
 }
 

@@ -115,3 +115,28 @@ test "a Japanese or Chinese quotation doesn't take the next clause's figure" wit
     }
   })
 }
+
+test "a mark inside a word takes all of it, unless it holds no letter" with scenarios {
+  ana = "It is un\{safety>safe here.\n\nThe cross<safety}ing is well\{noise>-<noise}known.\n"
+  ben = "It is \{safety>unsafe\nhere.\n\nThe   crossing<safety} is well-known.\n"
+  with_copies(ana, ben, () => {
+    expect run_command("ana ben --show quotes --show disagreements") == CommandResult {
+      stdout: """
+        # Quotations
+
+        ## safety: 1 respondent
+
+        1.txt, line 1 (both readers)
+        > unsafe here.
+        >
+        > The crossing
+
+        # Disagreements
+
+        None.
+
+        """,
+      stderr: "themes: warning: ana/1.txt:3: \{noise> marks no words, and is ignored\n",
+    }
+  })
+}
