@@ -2,7 +2,7 @@
 // `{parking>` and closes with `<parking}`. Anything else is the respondent's text, so ordinary
 // brackets need no special care.
 import unicode
-import ./theme { Theme, is_direction_mark, without_direction_marks }
+import ./theme { Theme, is_direction_mark }
 
 pub table Side | first: u8 | last: u8 {
   open         | '\{'      | '>'
@@ -29,8 +29,30 @@ const tag_or_line_break = ascii_set("\{<\n")
 // it's part of the respondent's text, apart from the backslash at `escape_at`.
 data Candidate { side: Side, theme: Theme, size: Size, escape_at: Size? }
 
-// An editor may wrap a line inside a name, and indent the rest of it.
-fn unwrapped(name: Str) -> Text { name.split('\n').map(unicode.trim).join(" ") }
+// Splits what's between a tag's ends into the offset of any escape, and the name. A respondent may
+// have typed backslashes of their own after the escape's, and those aren't part of the name either.
+fn split_escape(inside: Str) -> (Size?, Str) {
+  (lead, some(rest)) = inside.cut('\\') else return (none, inside)
+  if not lead.chars.all(is_direction_mark) { return (none, inside) }
+
+  (_, name) = unicode.split_prefix_where(rest, c => c == '\\' or is_direction_mark(c))
+  (lead.size, name)
+}
+
+// Reads a tag's name. `Theme.parse` removes the direction marks, and until then they're passed
+// over, since one could hide a space at the end of the name or of a line.
+fn theme_named(name: Str) -> Theme? {
+  // Without this, prose such as "{cost > benefit}" would be a tag.
+  visible = unicode.trim_where(name, is_direction_mark)
+  if unicode.trim(visible) != visible { return none }
+
+  // An editor may wrap a line inside a name, and indent the rest of it.
+  lines = name.split('\n').map(line => {
+    unicode.trim_where(line, c => c.is_space() or is_direction_mark(c))
+  })
+
+  Theme.parse(lines.join(" "))
+}
 
 fn candidate_at_start(text: Str) -> Candidate? {
   // Nothing but a name between a tag's two ends is ever taken for a tag.
@@ -53,19 +75,12 @@ fn candidate_at_start(text: Str) -> Candidate? {
   (inside, _) = text[1..].cut_in(delimiters)
   if text.get(1 + inside.size) != side.last { return none }
 
-  typed = without_direction_marks(inside)
-  name = typed.trim_start_chars(`\`)
-
-  // Without this, prose such as "{cost > benefit}" would be a tag.
-  if unicode.trim(name) != name { return none }
-
-  (lead, after_backslash) = inside.cut('\\')
-  is_escaped = after_backslash is not none and lead.chars.all(is_direction_mark)
+  (backslash_at, name) = split_escape(inside)
   Candidate {
     side,
-    theme: try Theme.parse(unwrapped(name)),
+    theme: try theme_named(name),
     size: inside.size + 2,
-    escape_at: if is_escaped { 1 + lead.size } else { none },
+    escape_at: backslash_at.map(at => 1 + at),
   }
 }
 

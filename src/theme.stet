@@ -17,7 +17,7 @@ pub fn is_direction_mark(c: Char) -> Bool {
   c is '\u{61c}' | '\u{200e}' | '\u{200f}' | '\u{202a}'..='\u{202e}' | '\u{2066}'..='\u{2069}'
 }
 
-pub fn without_direction_marks(name: Str) -> Text {
+fn without_direction_marks(name: Str) -> Text {
   unicode.split_where(name, is_direction_mark).join("")
 }
 
