@@ -14,15 +14,15 @@ spec fn editor_lines(text: Str) -> [Str] {
 }
 
 // A paragraph separator stands for an empty line between two parts.
-spec fn joined(parts: [Str]) -> [Str] {
+spec fn separated_lines(parts: [Str]) -> [Str] {
   last = parts.last() else return []
   if parts.size == 1 { return last.split_text(line_separator) }
 
-  joined(parts[..parts.size - 1]) + [""] + last.split_text(line_separator)
+  separated_lines(parts[..parts.size - 1]) + [""] + last.split_text(line_separator)
 }
 
 fn split_at_separators(line: Str) -> List<Str> {
-  claim result == joined(line.split_text(paragraph_separator))
+  claim result == separated_lines(line.split_text(paragraph_separator))
 
   var found = List<Str>()
   parts = line.split_text(paragraph_separator)
@@ -36,13 +36,13 @@ fn split_at_separators(line: Str) -> List<Str> {
 
 pub fn lines(text: Str) -> List<Line> {
   claim result.map(line => line.text)
-    == editor_lines(text).flat_map(line => joined(line.split_text(paragraph_separator)))
+    == editor_lines(text).flat_map(line => separated_lines(line.split_text(paragraph_separator)))
 
   var found = List<Line>()
   numbered = text.lines().flat_map(line => line.trim_end_chars("\r").split_text("\r"))
   for index, line in numbered {
     invariant found.map(each => each.text)
-      == numbered[..index].flat_map(each => joined(each.split_text(paragraph_separator)))
+      == numbered[..index].flat_map(each => separated_lines(each.split_text(paragraph_separator)))
 
     found.append(split_at_separators(line).map(part => Line { text: part, number: index + 1 }))
   }

@@ -66,7 +66,7 @@ fn shared_stray_tag(first: Reading, second: Reading) -> SharedStrayTag? {
 }
 
 // An editor may wrap the lines afresh once there are tags in them.
-fn unwrapped(gap: Gap) -> Gap {
+fn line_break_as_space(gap: Gap) -> Gap {
   if gap == :line { :space } else { gap }
 }
 
@@ -82,7 +82,7 @@ pub fn Response.new(name: Str, first: Reading, second: Reading) -> Response {
     invariant position <= second.words.size
 
     other = second.words.get(position) else fail Mismatch { position }
-    if word.text != other.text or unwrapped(word.gap) != unwrapped(other.gap) {
+    if word.text != other.text or line_break_as_space(word.gap) != line_break_as_space(other.gap) {
       fail Mismatch { position }
     }
   }

@@ -11,11 +11,11 @@ pub table Side | first: u8 | last: u8 {
 
 // `offset` is where the tag stood, in bytes of the stripped text. `line_index` is the line of the
 // paragraph where it begins, counted from 0.
-pub data Tag { side: Side, theme: Theme, offset: Size, line_index: Size = 0 }
+pub data Tag { side: Side, theme: Theme, offset: Size, line_index: Size }
 
 // `line_starts` has the offset in `text` of each of the paragraph's lines after the first. A line
 // break inside a tag goes with the tag, so `text` may have fewer lines.
-pub data Stripped { text: Text, tags: List<Tag>, line_starts: List<Size> = [] }
+pub data Stripped { text: Text, tags: List<Tag>, line_starts: List<Size> }
 
 // Which of the paragraph's lines had the byte at this offset of the stripped text.
 pub fn Stripped.line_index(self, offset: Int) -> Size {

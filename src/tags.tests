@@ -4,11 +4,12 @@ test "tags are stripped, and their places are kept" {
   expect strip(`No {parking>cars, {Street Trees>más<parking} oaks<street trees}.`) == Stripped {
     text: "No cars, más oaks.",
     tags: [
-      Tag { side: :open, theme: named("parking"), offset: 3 },
-      Tag { side: :open, theme: named("street trees"), offset: 9 },
-      Tag { side: :close, theme: named("parking"), offset: 13 },
-      Tag { side: :close, theme: named("street trees"), offset: 18 },
+      Tag { side: :open, theme: named("parking"), offset: 3, line_index: 0 },
+      Tag { side: :open, theme: named("street trees"), offset: 9, line_index: 0 },
+      Tag { side: :close, theme: named("parking"), offset: 13, line_index: 0 },
+      Tag { side: :close, theme: named("street trees"), offset: 18, line_index: 0 },
     ],
+    line_starts: [],
   }
 }
 
@@ -17,9 +18,10 @@ test "a tag's name may be long, and in any script" {
   expect strip("\{{name}>a<{name}}") == Stripped {
     text: "a",
     tags: [
-      Tag { side: :open, theme: named(name), offset: 0 },
-      Tag { side: :close, theme: named(name), offset: 1 },
+      Tag { side: :open, theme: named(name), offset: 0, line_index: 0 },
+      Tag { side: :close, theme: named(name), offset: 1, line_index: 0 },
     ],
+    line_starts: [],
   }
 }
 
@@ -32,7 +34,7 @@ test "a respondent's own brackets are text" {
     `{> <} {/> {a/> {\> {`,
     `:\ <`,
   )
-  expect strip(line) == Stripped { text: line, tags: [] }
+  expect strip(line) == Stripped { text: line, tags: [], line_starts: [] }
 }
 
 test "a tag may touch the respondent's own brackets" {
@@ -42,7 +44,8 @@ test "a tag may touch the respondent's own brackets" {
 }
 
 test "a backslash turns a tag into text" {
-  expect strip(`{\cost>benefit<\x} {\\a>`) == Stripped { text: `{cost>benefit<x} {\a>`, tags: [] }
+  expect strip(`{\cost>benefit<\x} {\\a>`)
+    == Stripped { text: `{cost>benefit<x} {\a>`, tags: [], line_starts: [] }
 }
 
 table Piece   | text: Str {

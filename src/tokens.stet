@@ -33,8 +33,8 @@ spec fn begins_with_a_word(line_tokens: [Token]) -> Bool {
   line_tokens.first() is some(token) and token.follows_space and not token.text.is_empty()
 }
 
-// `line_start` is the line's offset in its paragraph.
-pub fn split(line: Str, line_start: Int = 0) -> List<Token> {
+// `line_offset` is where the line begins in its paragraph, in bytes.
+pub fn split(line: Str, line_offset: Int) -> List<Token> {
   claim spelled(result) == spaced(unicode.words(line))
   claim result.count(token => token.follows_space) == unicode.words(line).size
   claim result.is_empty() or begins_with_a_word(result)
@@ -56,7 +56,7 @@ pub fn split(line: Str, line_start: Int = 0) -> List<Token> {
       invariant tokens.count(token => token.follows_space) == done + min(index, 1)
       invariant (tokens.is_empty() and index == 0) or begins_with_a_word(tokens)
 
-      tokens.push(token_at(line_start + at, word, follows_space: index == 0))
+      tokens.push(token_at(line_offset + at, word, follows_space: index == 0))
       at += word.size
     }
   }

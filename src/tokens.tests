@@ -1,9 +1,9 @@
-fn words_of(line: Str) -> Text { split(line).map(token => token.text).join("|") }
+fn words_of(line: Str) -> Text { split(line, 0).map(token => token.text).join("|") }
 
 test "words end at spaces, and keep their punctuation" {
   expect words_of(" It's  (too)\tfar,\u{a0}by 1.5 car-lengths ! ")
     == "It's|(too)|far,|by|1.5|car-lengths|!"
-  expect split(each("", " \t")).is_empty()
+  expect split(each("", " \t"), 0).is_empty()
 }
 
 test "a long dash or an ellipsis ends a word" {
@@ -34,13 +34,13 @@ test "。 and 、 end any word, as a long dash does" {
 }
 
 test "a word's letters are found inside its punctuation" {
-  expect split(" (it's), ?!").map(token => (token.letters_start, token.letters_end))
+  expect split(" (it's), ?!", 0).map(token => (token.letters_start, token.letters_end))
     == [(2, 6), (9, 11)]
 }
 
 test "the words spell out the line, apart from its spacing" (line: Text, other: Text) {
   text = "{line}—{other} 停{line}"
   spelled =
-    split(text).map(token => if token.follows_space { " " + token.text } else { token.text })
+    split(text, 0).map(token => if token.follows_space { " " + token.text } else { token.text })
   expect spelled.join("") == " " + unicode.words(text).join(" ")
 }
