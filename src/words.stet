@@ -1,7 +1,7 @@
 // The words of a response, and the places of one reader's tags among them.
 import unicode
 import ./breaks { Line }
-import ./tags { Side }
+import ./tags { Side, Stripped, Tag }
 import ./theme { Theme }
 import ./tokens { Token }
 
@@ -30,15 +30,6 @@ pub data PlacedTag {
 // `stripped_size` is the bytes of the paragraphs so far, without their tags.
 pub data TaggedWords { words: List<Word> = [], tags: List<PlacedTag> = [], stripped_size: Size = 0 }
 
-// A tag inside a word moves outward, so that quotations have whole words. A mark that holds only
-// a word's punctuation doesn't take the word.
-fn count_before(tag: tags.Tag, paragraph: [Token]) -> Int {
-  match tag.side {
-    :open => paragraph.partition_point(token => token.letters_end <= tag.offset)
-    :close => paragraph.partition_point(token => token.letters_start < tag.offset)
-  }
-}
-
 // A tag may be wrapped across a paragraph's lines, so they're stripped as one text.
 fn joined(lines: [Line]) -> Text {
   // The claims below call this too, so they wouldn't notice a slip in it.
@@ -46,6 +37,12 @@ fn joined(lines: [Line]) -> Text {
 
   lines.map(line => line.text).join("\n")
 }
+
+// A paragraph's lines as they are in the file, and its text and tags once they're taken apart.
+data Paragraph { lines: [Line], stripped: Stripped }
+
+// The line of the file that had the byte at this offset of the stripped text.
+fn Paragraph.line_number(self, offset: Int) -> Int { @lines[@stripped.line_index(offset)].number }
 
 // The words as one text, each after its gap.
 pub spec fn spelled(all_words: [Word]) -> [u8] {
@@ -102,22 +99,21 @@ spec fn listed(placed: [PlacedTag]) -> [(Side, Theme)] { placed.map(tag => (tag.
 
 spec fn tags_in(lines: [Line]) -> [(Side, Theme)] { tags.listed(tags.strip(joined(lines)).tags) }
 
-// Adds the words of a stripped line that begins at `line_start`, and returns their tokens.
+// Adds the words of one line of a paragraph's stripped text, and returns their tokens.
+// `opens_paragraph` is true if none of the lines before it had a word.
 fn TaggedWords.add_line(
   edit self,
-  text: Str,
-  line_start: Int,
-  paragraph_start: Size,
-  line_at: fn(Int) -> Int,
+  paragraph: Paragraph,
+  line: Str,
+  line_offset: Int,
+  opens_paragraph: Bool,
 ) -> List<Token> {
-  proved require paragraph_start <= @words.size
-  claim count_spaced(@words) == count_spaced(old @words) + runs_of(text).size
-  claim @words.size >= (old @words).size
-  claim (@words.size == (old @words).size) == tidied_line(text).is_empty()
-  claim spelled(@words)
-    == spelled(old @words) + on_new_line(tidied_line(text), (old @words).size == paragraph_start)
+  claim count_spaced(@words) == count_spaced(old @words) + runs_of(line).size
+  claim @words.size == (old @words).size + result.size
+  claim result.is_empty() == tidied_line(line).is_empty()
+  claim spelled(@words) == spelled(old @words) + on_new_line(tidied_line(line), opens_paragraph)
 
-  line_tokens = if breaks.is_blank(text) { List<Token>() } else { tokens.split(text, line_start) }
+  line_tokens = if breaks.is_blank(line) { List<Token>() } else { tokens.split(line, line_offset) }
   for index, token in line_tokens {
     spec done = tokens.spelled(line_tokens[..index])
 
@@ -126,54 +122,63 @@ fn TaggedWords.add_line(
       == count_spaced(old @words) + line_tokens[..index].count(each => each.follows_space)
     invariant index == 0 or done.size > 1
     invariant spelled(@words)
-      == spelled(old @words)
-        + on_new_line(done[min(index, 1)..], (old @words).size == paragraph_start)
+      == spelled(old @words) + on_new_line(done[min(index, 1)..], opens_paragraph)
 
-    gap: Gap = if @words.size == paragraph_start {
-      :paragraph
-    } else if index == 0 {
-      :line
-    } else if token.follows_space {
-      :space
+    gap: Gap = if index == 0 {
+      if opens_paragraph { :paragraph } else { :line }
     } else {
-      :nothing
+      if token.follows_space { :space } else { :nothing }
     }
 
-    @words.push(Word { text: token.text, gap, line: line_at(token.start) })
+    @words.push(Word { text: token.text, gap, line: paragraph.line_number(token.start) })
   }
 
   line_tokens
 }
 
-fn TaggedWords.add_paragraph(edit self, lines: [Line]) {
-  claim spelled(@words) == spelled(old @words) + tidied_paragraph(stripped_lines(lines))
-  claim count_spaced(@words) == count_spaced(old @words) + runs_in(stripped_lines(lines))
-  claim listed(@tags) == listed(old @tags) + tags_in(lines)
+// Adds a paragraph's words, and returns a token for each.
+fn TaggedWords.add_words(edit self, paragraph: Paragraph) -> List<Token> {
+  spec its_lines = paragraph.stripped.text.split_text("\n")
+  claim spelled(@words) == spelled(old @words) + tidied_paragraph(its_lines)
+  claim count_spaced(@words) == count_spaced(old @words) + runs_in(its_lines)
 
-  stripped = tags.strip(joined(lines))
-  texts = stripped.text.split_text("\n")
-  first_word = @words.size
-  var found = List<Token>(), line_start = 0
-  for at, text in texts {
-    invariant spelled(@words) == spelled(old @words) + tidied_paragraph(texts[..at])
-    invariant count_spaced(@words) == count_spaced(old @words) + runs_in(texts[..at])
-    invariant (@words.size == first_word) == tidied_paragraph(texts[..at]).is_empty()
+  var found = List<Token>(), line_offset = 0
+  for at, line in paragraph.stripped.text.split_text("\n") {
+    invariant spelled(@words) == spelled(old @words) + tidied_paragraph(its_lines[..at])
+    invariant count_spaced(@words) == count_spaced(old @words) + runs_in(its_lines[..at])
+    invariant found.is_empty() == tidied_paragraph(its_lines[..at]).is_empty()
 
-    found.append(
-      @add_line(text, line_start, first_word, offset => lines[stripped.line_index(offset)].number)
-    )
-    line_start += text.size + 1
+    found.append(@add_line(paragraph, line, line_offset, opens_paragraph: found.is_empty()))
+    line_offset += line.size + 1
   }
 
+  found
+}
+
+// A tag inside a word moves outward, so that quotations have whole words. A mark that holds only
+// a word's punctuation doesn't take the word.
+fn count_before(tag: Tag, its_tokens: [Token]) -> Int {
+  match tag.side {
+    :open => its_tokens.partition_point(token => token.letters_end <= tag.offset)
+    :close => its_tokens.partition_point(token => token.letters_start < tag.offset)
+  }
+}
+
+// Places a paragraph's tags among its words, which have to be the last that were added.
+fn TaggedWords.place_tags(edit self, paragraph: Paragraph, its_tokens: [Token]) {
+  claim listed(@tags) == listed(old @tags) + tags.listed(paragraph.stripped.tags)
+
+  stripped = paragraph.stripped
+  earlier_words = @words.size - its_tokens.size
   for at, tag in stripped.tags {
     invariant listed(@tags) == listed(old @tags) + tags.listed(stripped.tags[..at])
 
-    position = first_word + count_before(tag, found)
+    position = earlier_words + count_before(tag, its_tokens)
     @tags.push(PlacedTag {
       side: tag.side,
       theme: tag.theme,
-      line: lines[tag.line_index].number,
-      offset: @stripped_size + tokens.skip_inner_punctuation(stripped.text, found, tag.offset),
+      line: paragraph.lines[tag.line_index].number,
+      offset: @stripped_size + tokens.skip_inner_punctuation(stripped.text, its_tokens, tag.offset),
       position,
       ends_paragraph: position == @words.size,
     })
@@ -195,14 +200,16 @@ pub fn parse(text: Str) -> TaggedWords {
 
   var parsed = TaggedWords {}
   paragraphs = breaks.lines(text).split_where(line => breaks.is_blank(line.text))
-  for done, paragraph in paragraphs {
+  for done, its_lines in paragraphs {
     invariant spelled(parsed.words)
       == paragraphs[..done].flat_map(lines => tidied_paragraph(stripped_lines(lines)))
     invariant listed(parsed.tags) == paragraphs[..done].flat_map(lines => tags_in(lines))
     invariant count_spaced(parsed.words)
       == paragraphs[..done].sum(lines => runs_in(stripped_lines(lines)))
 
-    parsed.add_paragraph(paragraph)
+    paragraph = Paragraph { lines: its_lines, stripped: tags.strip(joined(its_lines)) }
+    its_tokens = parsed.add_words(paragraph)
+    parsed.place_tags(paragraph, its_tokens)
   }
 
   parsed
