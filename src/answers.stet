@@ -102,13 +102,13 @@ pub spec fn Answers.outcome_of(self, response: Response, theme: Theme) -> Outcom
 pub fn Answers.outcome(self, response: Response, theme: Theme) -> Outcome {
   claim result == @outcome_of(response, theme)
 
-  by_first = counts.raises(response.first, theme)
-  if by_first == counts.raises(response.second, theme) {
-    return if by_first { :both } else { :neither }
+  match counts.counted_by(response, theme) {
+    :neither => :neither
+    :both => :both
+    :one if @yes_line(response.name, theme) is not none => :yes
+    :one if @no_line(response.name, theme) is not none => :no
+    :one => :open
   }
-
-  if @yes_line(response.name, theme) is not none { return :yes }
-  if @no_line(response.name, theme) is not none { :no } else { :open }
 }
 
 // A mark's words are quoted under its theme and those above it, until all of them are answered no.

@@ -14,6 +14,22 @@ pub spec fn has_theme(reading: Reading, theme: Theme) -> Bool {
   any mark in reading.marks { theme.includes(mark.theme) }
 }
 
+// Which readers counted a response for a theme. If just one did, it's a question for them to
+// settle.
+pub type CountedBy = neither | one | both
+
+pub fn counted_by(response: Response, theme: Theme) -> CountedBy {
+  claim (result == :one) == (has_theme(response.first, theme) != has_theme(response.second, theme))
+  claim (result == :both)
+    == (has_theme(response.first, theme) and has_theme(response.second, theme))
+
+  match (raises(response.first, theme), raises(response.second, theme)) {
+    (true, true) => :both
+    (false, false) => :neither
+    else => :one
+  }
+}
+
 pub fn count(responses: [Response], theme: Theme) -> Counts {
   claim result.first == responses.count(each => has_theme(each.first, theme))
   claim result.second == responses.count(each => has_theme(each.second, theme))

@@ -16,3 +16,10 @@ test "each reader has a count, and an unclosed mark adds to it" {
   ]
   expect count(responses, named("p")) == Counts { first: 3, second: 2, both: 1, either: 4 }
 }
+
+test "a question is a theme that just one reader counted, wherever their marks are" {
+  response = marked(`{p/x>a<p/x} b {q/x>c`, `a {p/y>b<p/y} c`)
+  expect counted_by(response, named(each("p/x", "p/y", "q", "q/x"))) == :one
+  expect counted_by(response, named("p")) == :both
+  expect counted_by(response, named(each("r", "q/x/z"))) == :neither
+}

@@ -88,3 +88,18 @@ pub fn unmarked_passages(response: Response, answers: Answers) -> List<Span> {
   second = still_covered(response.second, response, answers)
   spans.runs(List.filled_by(first.size, at => not first[at] and not second[at]))
 }
+
+// Returns the themes, as tagged, of the marks that hold any word of a passage, in order.
+pub fn marked_here(reading: Reading, passage: Span) -> List<Theme> {
+  claim every theme: Theme {
+    result.has(theme) == any mark in reading.marks {
+      mark.theme == theme and max(mark.span.start, passage.start) < min(mark.span.end, passage.end)
+    }
+  }
+
+  claim result.all_distinct(theme => theme)
+
+  here =
+    reading.marks.filter(mark => mark.span.start < passage.end and passage.start < mark.span.end)
+  Set.of(here.map(mark => mark.theme)).keys().sorted()
+}

@@ -17,3 +17,8 @@ test "a passage is unmarked if neither reader marked it, even with an unclosed m
   expect unmarked_passages(response, Answers()).map(span => response.quote(span))
     == ["a", "c d", "g"]
 }
+
+test "a passage's themes come as tagged, once each and in order, without its neighbours'" {
+  reading = Reading.parse(`{before>{z>a<before} b<z} {z>c<z} {p/x>d {after>e<after}`)
+  expect marked_here(reading, Span { start: 1, end: 4 }) == [named("p/x"), named("z")]
+}

@@ -8,7 +8,6 @@ import ./counts
 import ./coverage
 import ./decisions
 import ./disagreements { Disagreement }
-import ./questions
 import ./quotes { Quotation }
 import ./response { Response }
 import ./spans { Span }
@@ -204,9 +203,9 @@ fn question(consultation: Consultation, response: Response, theme: Theme, width:
     note = quotation_note(consultation, quotation)
     text.add("# {passage(consultation, response, quotation.span, note)}")
     (other, themes) = if quotation.credit == :first {
-      (consultation.second_reader, questions.marked_here(response.second, quotation.span))
+      (consultation.second_reader, coverage.marked_here(response.second, quotation.span))
     } else {
-      (consultation.first_reader, questions.marked_here(response.first, quotation.span))
+      (consultation.first_reader, coverage.marked_here(response.first, quotation.span))
     }
 
     if not themes.is_empty() {

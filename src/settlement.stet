@@ -2,7 +2,6 @@
 import ./answers { Answers, says_no, says_yes }
 import ./counts { has_theme }
 import ./decisions { Decision, Entry }
-import ./questions
 import ./response { Response }
 import ./theme { Theme }
 
@@ -79,7 +78,7 @@ fn subject_of(decision: Decision, responses: [Response], positions: Map<Text, In
     == every response in responses { response.name != decision.name }
 
   at = positions.get(decision.name) else return :unknown_response
-  if questions.is_question(responses[at], decision.theme) { :question } else { :no_question }
+  if counts.counted_by(responses[at], decision.theme) == :one { :question } else { :no_question }
 }
 
 fn contradiction(decision: Decision, answers: Answers) -> Text? {
