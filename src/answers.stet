@@ -1,8 +1,12 @@
-// What the readers' decisions come to, for each response and theme.
+// The readers' answers of yes or no, and what they come to for each response and theme.
 import ./counts { has_theme }
-import ./decisions { Decision }
 import ./response { Response }
 import ./theme { Theme }
+
+pub type Answer = yes | no
+
+// `name` is a response's file name.
+pub data Decision { answer: Answer, theme: Theme, name: Text }
 
 // Each map gives a line of the decisions file, by a response's name and a theme. A yes is filed
 // under its theme and those above it, and a no under just its own.

@@ -8,10 +8,9 @@ import printf
 import system
 import ./answers { Answers }
 import ./consultation { Consultation, Folder, Incomparable }
-import ./decisions
+import ./decisions_file { Remark }
 import ./report { Section }
 import ./response { Response }
-import ./settlement { Remark }
 import ./theme { Theme }
 import ./wrapping { Width }
 
@@ -141,7 +140,7 @@ fn read_decisions(given: cli.File?, responses: [Response]) -> (Answers?, List<Te
     fail Failure { exit_code: exit_bad_input, messages: [e.unquoted()] }
   }
 
-  settled = settlement.settle(responses, decisions.parse(text)) catch e {
+  settled = decisions_file.settle(responses, decisions_file.parse(text)) catch e {
     fail Failure { exit_code: exit_bad_input, messages: located(file, e.faults) }
   }
 

@@ -1,10 +1,9 @@
 // Compares the whole report with a slow, plain model, on generated responses. The model works from
 // the generated words and tags, and shares no code with the program.
 import ./consultation { Consultation, Incomparable }
-import ./decisions
+import ./decisions_file { Settlement, Unsettled }
 import ./helpers { consulted }
 import ./report
-import ./settlement { Unsettled }
 
 table Topic | label: Str {
   park      | "park"
@@ -443,11 +442,11 @@ fn line_numbers(rulings: [Ruling], chosen: fn(Ruling) -> Bool) -> List<Int> {
   List.filled_by(rulings.size, at => at + 1).filter(line => chosen(rulings[line - 1]))
 }
 
-fn settled(consultation: Consultation, rulings: [Ruling]) -> settlement.Settlement {
+fn settled(consultation: Consultation, rulings: [Ruling]) -> Settlement {
   lines = rulings.map(
     each => "{if each.is_yes { "yes" } else { "no" }} \{{each.topic.label}} {each.number}.txt"
   )
-  settlement.settle(consultation.responses, decisions.parse(lines.join("\n")))
+  decisions_file.settle(consultation.responses, decisions_file.parse(lines.join("\n")))
 }
 
 test "just the decisions at fault are refused" (drawn: Responses, rulings: List<Ruling>) {
@@ -485,7 +484,7 @@ test "the settled report and its questions match the model" (
 type NarrowWidth = Int where 20 <= it <= 40
 
 fn questions_left(consultation: Consultation, file: Str, width: NarrowWidth?) -> Text {
-  found = settlement.settle(consultation.responses, decisions.parse(file))
+  found = decisions_file.settle(consultation.responses, decisions_file.parse(file))
   expect found.warnings.is_empty()
   report.write(consultation, consultation.themes(), [:questions], found.answers, width)
 }

@@ -6,7 +6,7 @@ import ./answers { Answers }
 import ./consultation { Consultation }
 import ./counts
 import ./coverage
-import ./decisions
+import ./decisions_file
 import ./disagreements { Disagreement }
 import ./quotes { Quotation }
 import ./response { Response }
@@ -214,7 +214,7 @@ fn question(consultation: Consultation, response: Response, theme: Theme, width:
   }
 
   // The ? line isn't wrapped, since its answer has to be read back from one line.
-  decisions.question_line(theme, response.name) + wrap(text, width)
+  decisions_file.question_line(theme, response.name) + wrap(text, width)
 }
 
 fn questions_section(
