@@ -4,6 +4,7 @@ import ./counts { has_theme }
 import ./coverage
 import ./quotes
 import ./reading { Reading }
+import ./refusals
 import ./response { Mismatch, Response, SharedStrayTag, is_same_text, share_a_stray_tag }
 import ./theme { Theme }
 
@@ -20,27 +21,6 @@ pub data Consultation {
 
 // Why the folders can't be compared, with a line for each response that's at fault.
 pub data Incomparable { problems: List<Text> }
-
-const excerpt_words = 4
-
-// Describes a copy at the place where it differs from the `other` one.
-fn excerpt(reader: Str, reading: Reading, other: Reading, position: Size) -> Text {
-  word = reading.words.get(position) else return "{reader}'s copy ends"
-  var shown = copy word.text
-  for next in reading.words[position + 1..].first_items(excerpt_words - 1) {
-    if next.gap != :nothing { shown.add(" ") }
-    shown.add(next.text)
-  }
-
-  only_gap_differs = other.words.get(position) is some(twin) and twin.text == word.text
-  place = match word.gap {
-    :paragraph if only_gap_differs => "starts a paragraph with"
-    :nothing if only_gap_differs => "has no space before"
-    else => "has"
-  }
-
-  "{reader}'s line {word.line} {place} \"{shown}\""
-}
 
 data Problem { text: Text }
 
@@ -63,22 +43,15 @@ fn compare(name: Str, first: Folder, second: Folder) -> Response {
   claim fails == is_at_fault(name, first, second)
   claim if succeeds { result.name == name and is_read_from(result, first, second) }
 
-  first_text = first.files.get(name) else fail Problem { text: "{first.reader} has no copy" }
-  second_text = second.files.get(name) else fail Problem { text: "{second.reader} has no copy" }
+  first_text = first.files.get(name) else fail Problem { text: refusals.no_copy(first.reader) }
+  second_text = second.files.get(name) else fail Problem { text: refusals.no_copy(second.reader) }
   first_copy = Reading.parse(first_text)
   second_copy = Reading.parse(second_text)
   Response(name, first_copy, second_copy) catch e {
     text = match e {
-      Mismatch(mismatch) => {
-        ours = excerpt(first.reader, first_copy, second_copy, mismatch.position)
-        theirs = excerpt(second.reader, second_copy, first_copy, mismatch.position)
-        "the texts differ: {ours} where {theirs}"
-      }
-      SharedStrayTag(tag) => {
-        lines = "{first.reader}'s line {tag.first_line} or {second.reader}'s line {tag.second_line}"
-        "<{tag.theme}} closes no mark on {lines}: remove the tag or, if the respondent wrote it, "
-          + "escape it with a backslash after the <"
-      }
+      Mismatch(mismatch) =>
+        refusals.texts_differ(mismatch, first.reader, first_copy, second.reader, second_copy)
+      SharedStrayTag(tag) => refusals.shared_stray_tag(tag, first.reader, second.reader)
     }
 
     fail Problem { text }
@@ -224,32 +197,4 @@ pub proof fn no_word_goes_missing(
     prove consultation.themes().has(kept)
     prove any quotation in quotes.published(response, kept, answers) { quotation.span.has(at) }
   }
-}
-
-fn slip_warnings(reader: Str, name: Str, reading: Reading) -> List<Text> {
-  reading.slips.map(slip => {
-    problem = match slip.kind {
-      :unclosed => "\{{slip.theme}> is never closed, so it ends with its paragraph"
-      :unopened => "<{slip.theme}} closes no mark, and is ignored"
-      :empty => "\{{slip.theme}> marks no words, and is ignored"
-    }
-
-    "{reader}/{name}:{slip.line}: {problem}"
-  })
-}
-
-fn backup_warning(reader: Str, backups: [Text]) -> List<Text> {
-  first = backups.first() else return []
-  ["{reader}: skipped {backups.size.with_noun("backup")} (first: {first})"]
-}
-
-pub fn Consultation.warnings(self) -> List<Text> {
-  slips = @responses.flat_map(response => {
-    slip_warnings(@first_reader, response.name, response.first)
-      + slip_warnings(@second_reader, response.name, response.second)
-  })
-
-  backup_warning(@first_reader, @first_backups)
-    + backup_warning(@second_reader, @second_backups)
-    + slips
 }

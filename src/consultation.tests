@@ -56,36 +56,11 @@ test "the themes include those that were only used through a subtheme" {
     == [named("b"), named("b/c"), named("z")]
 }
 
-test "each slip gets a warning" {
-  expect consulted([("a<y}\n\{x>b", `a {z><z}b`)]).warnings() == [
-    `ana/1.txt:1: <y} closes no mark, and is ignored`,
-    `ana/1.txt:2: {x> is never closed, so it ends with its paragraph`,
-    `ben/1.txt:1: {z> marks no words, and is ignored`,
-  ]
-}
-
 test "a mismatch shows each copy's words without adding spaces" {
   expect consulted([("no—cars 停车", "few—cars\n停车")]) fails Incomparable {
     problems: [
       `1.txt: the texts differ: ana's line 1 has "no—cars 停车" where ben's line 1 has "few—cars 停车"`,
     ],
-  }
-}
-
-table Piece | text: Str {
-  letter    | "a"
-  han       | "停"
-  dash      | "—"
-  sign      | "$"
-  space     | " "
-}
-
-test "an excerpt is text that a reader can find in the line" (pieces: List<Piece>) {
-  line = pieces.map(piece => piece.text).join("").words().list().join(" ")
-  reading = Reading.parse(line)
-  for position in 0..reading.words.size {
-    shown = excerpt("ana", reading, Reading.parse(""), position)
-    expect line.contains(shown.trim_prefix(`ana's line 1 has "`).trim_suffix(`"`))
   }
 }
 

@@ -12,6 +12,7 @@ import ./decisions_file { Remark }
 import ./report { Section }
 import ./response { Response }
 import ./theme { Theme }
+import ./warnings
 import ./wrapping { Width }
 
 // Gathers and compares the themes that two readers marked in the same responses. FIRST and SECOND
@@ -197,7 +198,7 @@ fn run(options: Options) {
 
   (answers, ignored) = read_decisions(options.decisions, consultation.responses)
   themes = choose_themes(consultation.themes(), options.theme)
-  for warning in consultation.warnings() + ignored { tell("warning: {warning}") }
+  for warning in warnings.about(consultation) + ignored { tell("warning: {warning}") }
 
   sections = report.choose_sections(options.show)
   print_report(report.write(consultation, themes, sections, answers, options.width)) catch e {
