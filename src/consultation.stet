@@ -1,12 +1,7 @@
 // All the responses, gathered from the two readers' folders.
-import ./answers { Answers }
-import ./counts { has_theme }
-import ./coverage
-import ./quotes
 import ./reading { Reading }
 import ./refusals
 import ./response { Mismatch, Response, SharedStrayTag, is_same_text, share_a_stray_tag }
-import ./theme { Theme }
 
 // One reader's marked copies, by file name, and the names of the backups that were skipped.
 pub data Folder { reader: Text, files: Map<Text, Text>, backups: List<Text> = [] }
@@ -118,83 +113,5 @@ pub fn Consultation.new(first: Folder, second: Folder) -> Consultation {
     first_backups: first.backups,
     second_backups: second.backups,
     responses,
-  }
-}
-
-spec fn has_mark_of(response: Response, theme: Theme) -> Bool {
-  (any mark in response.first.marks { mark.theme == theme })
-    or any mark in response.second.marks { mark.theme == theme }
-}
-
-fn Consultation.marked_themes(self) -> Set<Theme> {
-  claim every theme: Theme {
-    result.has(theme) == any response in @responses { has_mark_of(response, theme) }
-  }
-
-  var used = Set<Theme>()
-  for done, response in @responses {
-    invariant every theme: Theme {
-      used.has(theme) == any each in @responses[..done] { has_mark_of(each, theme) }
-    }
-
-    spec before = used
-    marks = response.first.marks + response.second.marks
-    for at, mark in marks {
-      invariant every theme: Theme {
-        used.has(theme) == (before.has(theme) or any each in marks[..at] { each.theme == theme })
-      }
-
-      used.add(mark.theme)
-    }
-  }
-
-  used
-}
-
-// Returns the themes and those above them, each once and in order.
-fn with_parents(themes: [Theme]) -> List<Theme> {
-  claim every theme: Theme {
-    result.has(theme) == any each in themes { theme.includes(each) }
-  }
-
-  claim result.all_distinct(theme => theme)
-
-  Set.of(themes.flat_map(theme => theme.lineage())).keys().sorted()
-}
-
-// Returns each theme that either reader used, and the themes above those, in order.
-pub fn Consultation.themes(self) -> List<Theme> {
-  claim every theme: Theme {
-    result.has(theme) == any response in @responses {
-      has_theme(response.first, theme) or has_theme(response.second, theme)
-    }
-  }
-
-  claim result.all_distinct(theme => theme)
-
-  with_parents(@marked_themes().keys())
-}
-
-// A word is quoted under one of the listed themes, or else listed as unmarked, and never both.
-pub proof fn no_word_goes_missing(
-  consultation: Consultation,
-  answers: Answers,
-  response: Response,
-  at: Int,
-) {
-  require consultation.responses.has(response) and 0 <= at < response.word_count()
-
-  claim (any span in coverage.unmarked_passages(response, answers) { span.has(at) })
-    != any theme in consultation.themes() {
-      any quotation in quotes.published(response, theme, answers) { quotation.span.has(at) }
-    }
-
-  marks = response.first.marks + response.second.marks
-  if marks.first_where(mark => mark.span.has(at) and answers.is_kept(response, mark.theme))
-        is some(mark)
-      and mark.theme.lineage().first_where(theme => answers.outcome_of(response, theme) != :no)
-        is some(kept) {
-    prove consultation.themes().has(kept)
-    prove any quotation in quotes.published(response, kept, answers) { quotation.span.has(at) }
   }
 }

@@ -1,4 +1,5 @@
 import ./helpers { consulted, named }
+import ./quotes
 
 test "every response whose texts differ is reported, with the place" {
   copies = [
@@ -49,11 +50,6 @@ test "a response that only one reader has is reported" {
   expect Consultation(ana, ben) fails Incomparable {
     problems: ["a: ana has no copy", "c: ben has no copy"],
   }
-}
-
-test "the themes include those that were only used through a subtheme" {
-  expect consulted([(`{z>a<z}`, `{b/c>a`), (`{Z>b<z}`, "b")]).themes()
-    == [named("b"), named("b/c"), named("z")]
 }
 
 test "a mismatch shows each copy's words without adding spaces" {

@@ -11,7 +11,7 @@ import ./consultation { Consultation, Folder, Incomparable }
 import ./decisions_file { Remark }
 import ./report { Section }
 import ./response { Response }
-import ./theme { Theme }
+import ./theme_list
 import ./warnings
 import ./wrapping { Width }
 
@@ -148,31 +148,6 @@ fn read_decisions(given: cli.File?, responses: [Response]) -> (Answers?, List<Te
   (settled.answers, located(file, settled.warnings))
 }
 
-spec fn is_asked_for(theme: Theme, names: [Text]) -> Bool {
-  any name in names { Theme.parse(name) is some(named) and named.includes(theme) }
-}
-
-// A name that nobody used is refused, since a report of nothing would look like a finding.
-fn choose_themes(used: [Theme], names: [Text]) -> List<Theme> {
-  claim succeeds == every name in names { Theme.parse(name) is some(named) and used.has(named) }
-  claim if succeeds {
-    result == used.filter(each => names.is_empty() or is_asked_for(each, names))
-  }
-
-  var chosen = List<Theme>()
-  for done, name in names {
-    invariant chosen.size == done and every at in 0..done { Theme.parse(names[at]) == chosen[at] }
-
-    if Theme.parse(name) is some(named) and used.has(named) {
-      chosen.push(named)
-    } else {
-      fail Failure { exit_code: exit_bad_input, messages: ["nobody marked the theme \"{name}\""] }
-    }
-  }
-
-  used.filter(each => chosen.is_empty() or chosen.any(named => named.includes(each)))
-}
-
 fn tell(message: Str) { Log.line("themes: {system.unquoted_line(message)}") }
 
 // A response may hold escape codes, which a terminal would obey. A file or a pipe gets every byte.
@@ -197,7 +172,10 @@ fn run(options: Options) {
   }
 
   (answers, ignored) = read_decisions(options.decisions, consultation.responses)
-  themes = choose_themes(consultation.themes(), options.theme)
+  themes = theme_list.choose(theme_list.used_in(consultation.responses), options.theme) catch e {
+    fail Failure { exit_code: exit_bad_input, messages: ["nobody marked the theme \"{e.name}\""] }
+  }
+
   for warning in warnings.about(consultation) + ignored { tell("warning: {warning}") }
 
   sections = report.choose_sections(options.show)

@@ -4,6 +4,7 @@ import ./consultation { Consultation, Incomparable }
 import ./decisions_file { Settlement, Unsettled }
 import ./helpers { consulted }
 import ./report
+import ./theme_list
 
 table Topic | label: Str {
   park      | "park"
@@ -427,7 +428,11 @@ test "just the responses whose copies share a stray tag are refused" (responses:
 test "the whole report matches the model" (drawn: Responses) {
   responses = drawn.map(mended)
   consultation = typed_and_read(responses)
-  actual = report.write(consultation, consultation.themes(), report.choose_sections([]))
+  actual = report.write(
+    consultation,
+    theme_list.used_in(consultation.responses),
+    report.choose_sections([]),
+  )
   expect without_layout(actual) == without_layout(expected_report(responses))
 }
 
@@ -475,7 +480,12 @@ test "the settled report and its questions match the model" (
   expect found.warnings.map(warning => warning.line)
     == line_numbers(rulings, ruling => not ruling.names_a_question(responses))
 
-  actual = report.write(consultation, consultation.themes(), report.Section.all, found.answers)
+  actual = report.write(
+    consultation,
+    theme_list.used_in(consultation.responses),
+    report.Section.all,
+    found.answers,
+  )
   expect without_layout(actual)
     == without_layout(expected_report(responses, rulings) + expected_questions(responses, rulings))
 }
@@ -486,7 +496,13 @@ type NarrowWidth = Int where 20 <= it <= 40
 fn questions_left(consultation: Consultation, file: Str, width: NarrowWidth?) -> Text {
   found = decisions_file.settle(consultation.responses, decisions_file.parse(file))
   expect found.warnings.is_empty()
-  report.write(consultation, consultation.themes(), [:questions], found.answers, width)
+  report.write(
+    consultation,
+    theme_list.used_in(consultation.responses),
+    [:questions],
+    found.answers,
+    width,
+  )
 }
 
 test "the list decides nothing unedited, and everything once it's answered" (
@@ -495,7 +511,13 @@ test "the list decides nothing unedited, and everything once it's answered" (
   width: NarrowWidth?,
 ) {
   consultation = typed_and_read(drawn.map(mended))
-  var list = report.write(consultation, consultation.themes(), [:questions], none, width)
+  var list = report.write(
+    consultation,
+    theme_list.used_in(consultation.responses),
+    [:questions],
+    none,
+    width,
+  )
   expect questions_left(consultation, list, width) == list
 
   for theme in Topic.all {
@@ -523,8 +545,9 @@ test "wrapping a report changes only the layout of its long lines" (
 ) {
   consultation = typed_and_read(drawn.map(mended))
   for section in report.Section.all {
-    plain = report.write(consultation, consultation.themes(), [section])
-    wrapped = report.write(consultation, consultation.themes(), [section], none, width)
+    plain = report.write(consultation, theme_list.used_in(consultation.responses), [section])
+    wrapped =
+      report.write(consultation, theme_list.used_in(consultation.responses), [section], none, width)
     var unread = wrapped.lines().reversed()
     for at, line in plain.lines() {
       is_row = section is :counts | :agreement and at > 0

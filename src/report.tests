@@ -1,8 +1,9 @@
 import ./helpers { consulted }
+import ./theme_list
 
 fn section_of(section: Section, copies: [(Str, Str)]) -> Text {
   consultation = consulted(copies)
-  write(consultation, consultation.themes(), [section])
+  write(consultation, theme_list.used_in(consultation.responses), [section])
 }
 
 test "quotations are listed under their theme and the themes above it" {
@@ -96,6 +97,6 @@ test "a section with nothing in it says so" {
 
 test "the heading of a long list of questions is wrapped" {
   consultation = consulted([(`{p>a<p}`, "a"); 100])
-  expect write(consultation, consultation.themes(), [:questions], width: 20)
+  expect write(consultation, theme_list.used_in(consultation.responses), [:questions], width: 20)
     .starts_with("# Questions: 100\n# open\n\n? \{p} 1.txt\n")
 }
