@@ -1,10 +1,8 @@
 // All the responses, gathered from the two readers' folders.
+import ./folders { Folder }
 import ./reading { Reading }
 import ./refusals
 import ./response { Mismatch, Response, SharedStrayTag, is_same_text, share_a_stray_tag }
-
-// One reader's marked copies, by file name, and the names of the backups that were skipped.
-pub data Folder { reader: Text, files: Map<Text, Text>, backups: List<Text> = [] }
 
 pub data Consultation {
   first_reader: Text,

@@ -1,5 +1,6 @@
 // Helpers that the tests of several modules share.
-import ./consultation { Consultation, Folder }
+import ./consultation { Consultation }
+import ./folders { Folder }
 import ./reading { Reading }
 import ./response { Response }
 import ./theme { Theme }

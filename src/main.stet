@@ -7,8 +7,9 @@ import io
 import printf
 import system
 import ./answers { Answers }
-import ./consultation { Consultation, Folder, Incomparable }
+import ./consultation { Consultation, Incomparable }
 import ./decisions_file { Remark }
+import ./folders { Folder, is_backup, is_response }
 import ./report { Section }
 import ./response { Response }
 import ./theme_list
@@ -43,33 +44,10 @@ const exit_output_lost: u8 = 3
 // A run that ends early, with a line for each thing that the user needs to know.
 data Failure { exit_code: u8, messages: List<Text> }
 
-// Readers are named after their folders, or after the whole paths if that wouldn't tell them apart.
-fn reader_names(first_path: Str, second_path: Str) -> (Str, Str) {
-  first = first_path.trim_end_chars("/")
-  second = second_path.trim_end_chars("/")
-  first_name = first.cut_last('/').1 else first
-  second_name = second.cut_last('/').1 else second
-  if first_name == second_name { (first, second) } else { (first_name, second_name) }
-}
-
 fn file_in(folder: Path, name: Str) -> Path { "{folder}/{name}" }
 
 spec fn was_read(folder: Path, name: Str, text: Str) -> Bool {
   any io.read_text(from, _) returned contents { from == file_in(folder, name) and contents == text }
-}
-
-spec fn is_backup(name: Str, listing: [Text]) -> Bool {
-  any other in listing {
-    name.bytes == other.bytes + "~".bytes or name.bytes == other.bytes + ".bak".bytes
-  }
-}
-
-spec fn is_response(name: Text, listing: [Text]) -> Bool {
-  listing.has(name) and not name.starts_with(".") and not is_backup(name, listing)
-}
-
-fn has_original(name: Str, names: Set<Text>) -> Bool {
-  (name.strip_suffix("~") else name.strip_suffix(".bak")) is some(original) and names.has(original)
 }
 
 fn read_folder(reader: Str, path: Path) -> Folder {
@@ -104,12 +82,10 @@ fn read_folder(reader: Str, path: Path) -> Folder {
     invariant backups
       == names[..done].filter(each => not each.starts_with(".") and is_backup(each, names))
 
-    if name.starts_with(".") { continue }
-
-    if has_original(name, known) {
-      backups.push(name)
-    } else {
-      files[name] = io.read_text(file_in(path, name))
+    match folders.kind_of(name, known) {
+      :hidden => {}
+      :backup => backups.push(name)
+      :response => files[name] = io.read_text(file_in(path, name))
     }
   }
 
@@ -124,7 +100,7 @@ fn read_consultation(options: Options) -> Consultation {
     fail Failure { exit_code: exit_bad_input, messages: ["FIRST and SECOND are the same folder"] }
   }
 
-  (first, second) = reader_names(options.first.text(), options.second.text())
+  (first, second) = folders.reader_names(options.first.text(), options.second.text())
   Consultation(read_folder(first, options.first.path()), read_folder(second, options.second.path()))
 }
 
