@@ -44,6 +44,10 @@ const exit_output_lost: u8 = 3
 // A run that ends early, with a line for each thing that the user needs to know.
 data Failure { exit_code: u8, messages: List<Text> }
 
+fn bad_input(take messages: List<Text>) -> Failure {
+  Failure { exit_code: exit_bad_input, messages }
+}
+
 fn file_in(folder: Path, name: Str) -> Path { "{folder}/{name}" }
 
 spec fn was_read(folder: Path, name: Str, text: Str) -> Bool {
@@ -97,7 +101,7 @@ fn read_consultation(options: Options) -> Consultation {
 
   // A folder would agree with itself perfectly.
   if io.is_same_file(options.first.path(), options.second.path()) {
-    fail Failure { exit_code: exit_bad_input, messages: ["FIRST and SECOND are the same folder"] }
+    fail bad_input(["FIRST and SECOND are the same folder"])
   }
 
   (first, second) = folders.reader_names(options.first.text(), options.second.text())
@@ -113,12 +117,10 @@ fn read_decisions(given: cli.File?, responses: [Response]) -> (Answers?, List<Te
   proved require responses.all_distinct(response => response.name)
 
   file = given else return (none, [])
-  text = io.read_text(file.path()) catch e {
-    fail Failure { exit_code: exit_bad_input, messages: [e.unquoted()] }
-  }
+  text = io.read_text(file.path()) catch e { fail bad_input([e.unquoted()]) }
 
   settled = decisions_file.settle(responses, decisions_file.parse(text)) catch e {
-    fail Failure { exit_code: exit_bad_input, messages: located(file, e.faults) }
+    fail bad_input(located(file, e.faults))
   }
 
   (settled.answers, located(file, settled.warnings))
@@ -143,13 +145,13 @@ fn run(options: Options) {
     fail match e {
       Failure(failure) => failure
       Incomparable(found) => Failure { exit_code: exit_incomparable, messages: found.problems }
-      io.Error(error) => Failure { exit_code: exit_bad_input, messages: [error.unquoted()] }
+      io.Error(error) => bad_input([error.unquoted()])
     }
   }
 
   (answers, ignored) = read_decisions(options.decisions, consultation.responses)
   themes = theme_list.choose(theme_list.used_in(consultation.responses), options.theme) catch e {
-    fail Failure { exit_code: exit_bad_input, messages: ["nobody marked the theme \"{e.name}\""] }
+    fail bad_input(["nobody marked the theme \"{e.name}\""])
   }
 
   for warning in warnings.about(consultation) + ignored { tell("warning: {warning}") }
