@@ -25,23 +25,30 @@ pub fn choose_sections(asked: [Section]) -> List<Section> {
   })
 }
 
-const nothing_found = "None.\n"
+// A section is made of parts, which each have whole lines.
+type Part = prose(Text) | columns(Text) | question_line(Text)
 
-// Lays out a table whose first column holds themes, and whose others hold numbers. It's never
-// wrapped, since its columns have to line up.
-fn table_of(header: List<Text>, rows: List<List<Text>>) -> Text {
-  if rows.is_empty() { return nothing_found }
-
-  alignments = List.filled_by(header.size, at => if at == 0 { unicode.Align.left } else { :right })
-  unicode.format_table([header] + rows, alignments)
+fn Part.laid_out(take self, width: Width?) -> Text {
+  match take self {
+    :prose(text) => wrap(text, width)
+    :columns(text) => text        // A table's columns have to line up.
+    :question_line(text) => text  // Its answer has to be read back from one line.
+  }
 }
 
-fn counts_section(
-  consultation: Consultation,
-  themes: [Theme],
-  answers: Answers?,
-  width: Width?,
-) -> Text {
+fn section_heading(title: Str) -> Part { :prose("# {title}\n\n") }
+
+const nothing_found = "None.\n"
+
+// Makes a table whose first column holds themes, and whose others hold numbers.
+fn table_of(header: List<Text>, rows: List<List<Text>>) -> Part {
+  if rows.is_empty() { return :prose(nothing_found) }
+
+  alignments = List.filled_by(header.size, at => if at == 0 { unicode.Align.left } else { :right })
+  :columns(unicode.format_table([header] + rows, alignments))
+}
+
+fn counts_section(consultation: Consultation, themes: [Theme], answers: Answers?) -> List<Part> {
   var header: List<Text> = [
     "theme",
     consultation.first_reader,
@@ -67,12 +74,12 @@ fn counts_section(
     row
   })
 
-  wrap("# Respondents, out of {consultation.responses.size}\n\n", width) + table_of(header, rows)
+  [section_heading("Respondents, out of {consultation.responses.size}"), table_of(header, rows)]
 }
 
 fn word_total(count: Int) -> Text { count.with_noun("word", "words") }
 
-fn agreement_section(consultation: Consultation, themes: [Theme], width: Width?) -> Text {
+fn agreement_section(consultation: Consultation, themes: [Theme]) -> List<Part> {
   header: List<Text> = [
     "theme",
     "both",
@@ -96,7 +103,7 @@ fn agreement_section(consultation: Consultation, themes: [Theme], width: Width?)
   })
 
   words = consultation.responses.sum(response => response.word_count())
-  wrap("# Agreement, over {word_total(words)}\n\n", width) + table_of(header, rows)
+  [section_heading("Agreement, over {word_total(words)}"), table_of(header, rows)]
 }
 
 // Says where a passage starts, so that each reader can find it in their own file.
@@ -119,8 +126,8 @@ fn passage(consultation: Consultation, response: Response, span: Span, note: Str
   text
 }
 
-fn paragraphs(blocks: [Text]) -> Text {
-  if blocks.is_empty() { nothing_found } else { blocks.join("\n") }
+fn paragraphs(blocks: [Text]) -> Part {
+  :prose(if blocks.is_empty() { nothing_found } else { blocks.join("\n") })
 }
 
 fn quotation_note(consultation: Consultation, quotation: Quotation) -> Text {
@@ -141,7 +148,7 @@ fn theme_heading(responses: [Response], theme: Theme, answers: Answers?) -> Text
   if standing?.open is some(open) and open > 0 { "{heading}, {open} open\n" } else { "{heading}\n" }
 }
 
-fn quotes_section(consultation: Consultation, themes: [Theme], answers: Answers?) -> Text {
+fn quotes_section(consultation: Consultation, themes: [Theme], answers: Answers?) -> List<Part> {
   decided = answers else Answers()
   var blocks = List<Text>()
   for theme in themes {
@@ -154,7 +161,7 @@ fn quotes_section(consultation: Consultation, themes: [Theme], answers: Answers?
     }
   }
 
-  "# Quotations\n\n" + paragraphs(blocks)
+  [section_heading("Quotations"), paragraphs(blocks)]
 }
 
 fn disagreement_note(consultation: Consultation, disagreement: Disagreement) -> Text {
@@ -171,7 +178,7 @@ fn disagreement_note(consultation: Consultation, disagreement: Disagreement) -> 
   sides.join("; ")
 }
 
-fn disagreements_section(consultation: Consultation, themes: [Theme]) -> Text {
+fn disagreements_section(consultation: Consultation, themes: [Theme]) -> List<Part> {
   var blocks = List<Text>()
   for response in consultation.responses {
     for disagreement in disagreements.find(response, themes) {
@@ -180,10 +187,10 @@ fn disagreements_section(consultation: Consultation, themes: [Theme]) -> Text {
     }
   }
 
-  "# Disagreements\n\n" + paragraphs(blocks)
+  [section_heading("Disagreements"), paragraphs(blocks)]
 }
 
-fn unmarked_section(consultation: Consultation, answers: Answers) -> Text {
+fn unmarked_section(consultation: Consultation, answers: Answers) -> List<Part> {
   var blocks = List<Text>()
   for response in consultation.responses {
     for span in coverage.unmarked_passages(response, answers) {
@@ -193,11 +200,11 @@ fn unmarked_section(consultation: Consultation, answers: Answers) -> Text {
     }
   }
 
-  "# Unmarked passages\n\n" + paragraphs(blocks)
+  [section_heading("Unmarked passages"), paragraphs(blocks)]
 }
 
-// Each line begins with ?, # or >, so that the list decides nothing until it's edited.
-fn question(consultation: Consultation, response: Response, theme: Theme, width: Width?) -> Text {
+// What follows a question's ? line. Each line begins with # or >, so none is read as a decision.
+fn evidence_for(consultation: Consultation, response: Response, theme: Theme) -> Text {
   var text = ""
   for quotation in quotes.find(response, theme) {
     note = quotation_note(consultation, quotation)
@@ -213,26 +220,23 @@ fn question(consultation: Consultation, response: Response, theme: Theme, width:
     }
   }
 
-  // The ? line isn't wrapped, since its answer has to be read back from one line.
-  decisions_file.question_line(theme, response.name) + wrap(text, width)
+  text
 }
 
-fn questions_section(
-  consultation: Consultation,
-  themes: [Theme],
-  answers: Answers,
-  width: Width?,
-) -> Text {
-  var blocks = List<Text>()
+fn questions_section(consultation: Consultation, themes: [Theme], answers: Answers) -> List<Part> {
+  var parts = List<Part>(), open = 0
   for response in consultation.responses {
     for theme in themes {
-      if answers.outcome(response, theme) == :open {
-        blocks.push("\n" + question(consultation, response, theme, width))
-      }
+      if answers.outcome(response, theme) != :open { continue }
+
+      open += 1
+      parts.push(:question_line("\n" + decisions_file.question_line(theme, response.name)))
+      parts.push(:prose(evidence_for(consultation, response, theme)))
     }
   }
 
-  wrap("# Questions: {blocks.size} open\n", width) + blocks.join("")
+  parts.insert(0, :prose("# Questions: {open} open\n"))
+  parts
 }
 
 // `answers` is none if there's no decisions file, and then the report gives no final counts.
@@ -243,12 +247,20 @@ pub fn write(
   answers: Answers? = none,
   width: Width? = none,
 ) -> Text {
-  paragraphs(sections.map(section => match section {
-    :counts => counts_section(consultation, themes, answers, width)
-    :agreement => agreement_section(consultation, themes, width)
-    :quotes => wrap(quotes_section(consultation, themes, answers), width)
-    :disagreements => wrap(disagreements_section(consultation, themes), width)
-    :unmarked => wrap(unmarked_section(consultation, answers else Answers()), width)
-    :questions => questions_section(consultation, themes, answers else Answers(), width)
-  }))
+  var report = ""
+  for at, section in sections {
+    parts = match section {
+      :counts => counts_section(consultation, themes, answers)
+      :agreement => agreement_section(consultation, themes)
+      :quotes => quotes_section(consultation, themes, answers)
+      :disagreements => disagreements_section(consultation, themes)
+      :unmarked => unmarked_section(consultation, answers else Answers())
+      :questions => questions_section(consultation, themes, answers else Answers())
+    }
+
+    if at > 0 { report.add("\n") }
+    for part in take parts { report.add(part.laid_out(width)) }
+  }
+
+  report
 }
