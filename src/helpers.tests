@@ -1,9 +1,13 @@
 // Helpers that the tests of several modules share.
+import ./answers { Answers }
 import ./consultation { Consultation }
 import ./folders { Folder }
 import ./reading { Reading }
+import ./report { Layout, Section }
 import ./response { Response }
 import ./theme { Theme }
+import ./theme_list
+import ./wrapping { Width }
 
 pub fn named(name: Str) -> Theme { Theme.parse(name) else panic("a test names a valid theme") }
 
@@ -23,4 +27,10 @@ pub fn consulted(copies: [(Str, Str)]) -> Consultation {
   }
 
   Consultation(ana, ben)
+}
+
+// The report on every theme, with no decisions.
+pub fn report_of(consultation: Consultation, sections: [Section], width: Width? = none) -> Text {
+  layout = Layout { sections, shows_final_counts: false, width }
+  report.write(consultation, theme_list.used_in(consultation.responses), Answers(), layout)
 }

@@ -10,7 +10,7 @@ import ./answers { Answers }
 import ./consultation { Consultation, Incomparable }
 import ./decisions_file { Remark }
 import ./folders { Folder, is_backup, is_response }
-import ./report { Section }
+import ./report { Layout, Section }
 import ./response { Response }
 import ./theme_list
 import ./warnings
@@ -112,11 +112,12 @@ fn located(file: cli.File, remarks: [Remark]) -> List<Text> {
   remarks.map(remark => "{file.text()}:{remark.line}: {remark.text}")
 }
 
-// Returns the answers, if there's a file, and a warning for each line that was ignored.
-fn read_decisions(given: cli.File?, responses: [Response]) -> (Answers?, List<Text>) {
+// Returns the answers, and a warning for each line that was ignored. With no file, nothing is
+// answered.
+fn read_decisions(given: cli.File?, responses: [Response]) -> (Answers, List<Text>) {
   proved require responses.all_distinct(response => response.name)
 
-  file = given else return (none, [])
+  file = given else return (Answers(), [])
   text = io.read_text(file.path()) catch e { fail bad_input([e.unquoted()]) }
 
   settled = decisions_file.settle(responses, decisions_file.parse(text)) catch e {
@@ -156,8 +157,13 @@ fn run(options: Options) {
 
   for warning in warnings.about(consultation) + ignored { tell("warning: {warning}") }
 
-  sections = report.choose_sections(options.show)
-  print_report(report.write(consultation, themes, sections, answers, options.width)) catch e {
+  layout = Layout {
+    sections: report.choose_sections(options.show),
+    shows_final_counts: options.decisions is not none,  // The file needn't answer anything yet.
+    width: options.width,
+  }
+
+  print_report(report.write(consultation, themes, answers, layout)) catch e {
     fail Failure { exit_code: exit_output_lost, messages: ["the report is incomplete: {e.text()}"] }
   }
 }

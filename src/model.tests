@@ -2,9 +2,10 @@
 // the generated words and tags, and shares no code with the program.
 import ./consultation { Consultation, Incomparable }
 import ./decisions_file { Settlement, Unsettled }
-import ./helpers { consulted }
-import ./report
+import ./helpers { consulted, report_of }
+import ./report { Layout, Section }
 import ./theme_list
+import ./wrapping { Width }
 
 table Topic | label: Str {
   park      | "park"
@@ -428,11 +429,7 @@ test "just the responses whose copies share a stray tag are refused" (responses:
 test "the whole report matches the model" (drawn: Responses) {
   responses = drawn.map(mended)
   consultation = typed_and_read(responses)
-  actual = report.write(
-    consultation,
-    theme_list.used_in(consultation.responses),
-    report.choose_sections([]),
-  )
+  actual = report_of(consultation, report.choose_sections([]))
   expect without_layout(actual) == without_layout(expected_report(responses))
 }
 
@@ -452,6 +449,16 @@ fn settled(consultation: Consultation, rulings: [Ruling]) -> Settlement {
     each => "{if each.is_yes { "yes" } else { "no" }} \{{each.topic.label}} {each.number}.txt"
   )
   decisions_file.settle(consultation.responses, decisions_file.parse(lines.join("\n")))
+}
+
+fn settled_report_of(
+  consultation: Consultation,
+  found: Settlement,
+  sections: [Section],
+  width: Width? = none,
+) -> Text {
+  layout = Layout { sections, shows_final_counts: true, width }
+  report.write(consultation, theme_list.used_in(consultation.responses), found.answers, layout)
 }
 
 test "just the decisions at fault are refused" (drawn: Responses, rulings: List<Ruling>) {
@@ -480,12 +487,7 @@ test "the settled report and its questions match the model" (
   expect found.warnings.map(warning => warning.line)
     == line_numbers(rulings, ruling => not ruling.names_a_question(responses))
 
-  actual = report.write(
-    consultation,
-    theme_list.used_in(consultation.responses),
-    report.Section.all,
-    found.answers,
-  )
+  actual = settled_report_of(consultation, found, Section.all)
   expect without_layout(actual)
     == without_layout(expected_report(responses, rulings) + expected_questions(responses, rulings))
 }
@@ -496,13 +498,7 @@ type NarrowWidth = Int where 20 <= it <= 40
 fn questions_left(consultation: Consultation, file: Str, width: NarrowWidth?) -> Text {
   found = decisions_file.settle(consultation.responses, decisions_file.parse(file))
   expect found.warnings.is_empty()
-  report.write(
-    consultation,
-    theme_list.used_in(consultation.responses),
-    [:questions],
-    found.answers,
-    width,
-  )
+  settled_report_of(consultation, found, [:questions], width)
 }
 
 test "the list decides nothing unedited, and everything once it's answered" (
@@ -511,13 +507,7 @@ test "the list decides nothing unedited, and everything once it's answered" (
   width: NarrowWidth?,
 ) {
   consultation = typed_and_read(drawn.map(mended))
-  var list = report.write(
-    consultation,
-    theme_list.used_in(consultation.responses),
-    [:questions],
-    none,
-    width,
-  )
+  var list = report_of(consultation, [:questions], width)
   expect questions_left(consultation, list, width) == list
 
   for theme in Topic.all {
@@ -544,10 +534,9 @@ test "wrapping a report changes only the layout of its long lines" (
   width: NarrowWidth,
 ) {
   consultation = typed_and_read(drawn.map(mended))
-  for section in report.Section.all {
-    plain = report.write(consultation, theme_list.used_in(consultation.responses), [section])
-    wrapped =
-      report.write(consultation, theme_list.used_in(consultation.responses), [section], none, width)
+  for section in Section.all {
+    plain = report_of(consultation, [section])
+    wrapped = report_of(consultation, [section], width)
     var unread = wrapped.lines().reversed()
     for at, line in plain.lines() {
       is_row = section is :counts | :agreement and at > 0

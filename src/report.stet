@@ -25,6 +25,10 @@ pub fn choose_sections(asked: [Section]) -> List<Section> {
   })
 }
 
+// `shows_final_counts` adds each theme's final count and open questions to the table of respondents
+// and to its heading in the quotations.
+pub data Layout { sections: List<Section>, shows_final_counts: Bool, width: Width? }
+
 // A section is made of parts, which each have whole lines.
 type Part = prose(Text) | columns(Text) | question_line(Text)
 
@@ -48,7 +52,12 @@ fn table_of(header: List<Text>, rows: List<List<Text>>) -> Part {
   :columns(unicode.format_table([header] + rows, alignments))
 }
 
-fn counts_section(consultation: Consultation, themes: [Theme], answers: Answers?) -> List<Part> {
+fn counts_section(
+  consultation: Consultation,
+  themes: [Theme],
+  answers: Answers,
+  layout: Layout,
+) -> List<Part> {
   var header: List<Text> = [
     "theme",
     consultation.first_reader,
@@ -56,7 +65,7 @@ fn counts_section(consultation: Consultation, themes: [Theme], answers: Answers?
     "both",
     "either",
   ]
-  if answers is not none { header.append(["final", "open"]) }
+  if layout.shows_final_counts { header.append(["final", "open"]) }
 
   rows: List<List<Text>> = themes.map(theme => {
     found = counts.count(consultation.responses, theme)
@@ -67,7 +76,8 @@ fn counts_section(consultation: Consultation, themes: [Theme], answers: Answers?
       "{found.both}",
       "{found.either}",
     ]
-    if answers?.standing(consultation.responses, theme) is some(standing) {
+    if layout.shows_final_counts {
+      standing = answers.standing(consultation.responses, theme)
       row.append(["{standing.final}", "{standing.open}"])
     }
 
@@ -141,20 +151,29 @@ fn quotation_note(consultation: Consultation, quotation: Quotation) -> Text {
   if quotation.has_unclosed_mark { "{credit}; unclosed mark" } else { credit }
 }
 
-fn theme_heading(responses: [Response], theme: Theme, answers: Answers?) -> Text {
-  standing = answers?.standing(responses, theme)
-  respondents = standing?.final else counts.count(responses, theme).either
-  heading = "## {theme}: {respondents.with_noun("respondent", "respondents")}"
-  if standing?.open is some(open) and open > 0 { "{heading}, {open} open\n" } else { "{heading}\n" }
+fn respondent_total(count: Int) -> Text { count.with_noun("respondent", "respondents") }
+
+fn theme_heading(responses: [Response], theme: Theme, answers: Answers, layout: Layout) -> Text {
+  if not layout.shows_final_counts {
+    return "## {theme}: {respondent_total(counts.count(responses, theme).either)}\n"
+  }
+
+  standing = answers.standing(responses, theme)
+  heading = "## {theme}: {respondent_total(standing.final)}"
+  if standing.open > 0 { "{heading}, {standing.open} open\n" } else { "{heading}\n" }
 }
 
-fn quotes_section(consultation: Consultation, themes: [Theme], answers: Answers?) -> List<Part> {
-  decided = answers else Answers()
+fn quotes_section(
+  consultation: Consultation,
+  themes: [Theme],
+  answers: Answers,
+  layout: Layout,
+) -> List<Part> {
   var blocks = List<Text>()
   for theme in themes {
-    blocks.push(theme_heading(consultation.responses, theme, answers))
+    blocks.push(theme_heading(consultation.responses, theme, answers, layout))
     for response in consultation.responses {
-      for quotation in quotes.published(response, theme, decided) {
+      for quotation in quotes.published(response, theme, answers) {
         note = quotation_note(consultation, quotation)
         blocks.push(passage(consultation, response, quotation.span, note))
       }
@@ -239,27 +258,25 @@ fn questions_section(consultation: Consultation, themes: [Theme], answers: Answe
   parts
 }
 
-// `answers` is none if there's no decisions file, and then the report gives no final counts.
 pub fn write(
   consultation: Consultation,
   themes: [Theme],
-  sections: [Section],
-  answers: Answers? = none,
-  width: Width? = none,
+  answers: Answers,
+  layout: Layout,
 ) -> Text {
   var report = ""
-  for at, section in sections {
+  for at, section in layout.sections {
     parts = match section {
-      :counts => counts_section(consultation, themes, answers)
+      :counts => counts_section(consultation, themes, answers, layout)
       :agreement => agreement_section(consultation, themes)
-      :quotes => quotes_section(consultation, themes, answers)
+      :quotes => quotes_section(consultation, themes, answers, layout)
       :disagreements => disagreements_section(consultation, themes)
-      :unmarked => unmarked_section(consultation, answers else Answers())
-      :questions => questions_section(consultation, themes, answers else Answers())
+      :unmarked => unmarked_section(consultation, answers)
+      :questions => questions_section(consultation, themes, answers)
     }
 
     if at > 0 { report.add("\n") }
-    for part in take parts { report.add(part.laid_out(width)) }
+    for part in take parts { report.add(part.laid_out(layout.width)) }
   }
 
   report

@@ -1,9 +1,8 @@
-import ./helpers { consulted }
-import ./theme_list
+import ./helpers { consulted, report_of }
 
 fn section_of(section: Section, copies: [(Str, Str)]) -> Text {
   consultation = consulted(copies)
-  write(consultation, theme_list.used_in(consultation.responses), [section])
+  report_of(consultation, [section])
 }
 
 test "quotations are listed under their theme and the themes above it" {
@@ -97,6 +96,6 @@ test "a section with nothing in it says so" {
 
 test "the heading of a long list of questions is wrapped" {
   consultation = consulted([(`{p>a<p}`, "a"); 100])
-  expect write(consultation, theme_list.used_in(consultation.responses), [:questions], width: 20)
+  expect report_of(consultation, [:questions], width: 20)
     .starts_with("# Questions: 100\n# open\n\n? \{p} 1.txt\n")
 }
