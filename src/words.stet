@@ -117,7 +117,6 @@ fn TaggedWords.add_line(
   for index, token in line_tokens {
     spec done = tokens.spelled(line_tokens[..index])
 
-    invariant @words.size == (old @words).size + index
     invariant count_spaced(@words)
       == count_spaced(old @words) + line_tokens[..index].count(each => each.follows_space)
     invariant index == 0 or done.size > 1
@@ -145,7 +144,6 @@ fn TaggedWords.add_words(edit self, paragraph: Paragraph) -> List<Token> {
   var found = List<Token>(), line_offset = 0
   for at, line in paragraph.stripped.text.split_text("\n") {
     invariant spelled(@words) == spelled(old @words) + tidied_paragraph(its_lines[..at])
-    invariant count_spaced(@words) == count_spaced(old @words) + runs_in(its_lines[..at])
     invariant found.is_empty() == tidied_paragraph(its_lines[..at]).is_empty()
 
     found.append(@add_line(paragraph, line, line_offset, opens_paragraph: found.is_empty()))
